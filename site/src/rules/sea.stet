@@ -1,0 +1,48 @@
+// The sea of milk is a stack of paper rings. The mountain drags the innermost for as long as it
+// turns, and every other ring is dragged by its inner neighbor. Each lags a little behind what
+// drags it, so a quick stroke is undone before it has traveled far, and a slow one isn't.
+
+pub const ring_count = 9
+
+// In each tick, a ring makes up one part in this many of its distance from what drags it.
+pub const lag = 50
+
+// How far each ring has turned from where it rests, from the innermost out.
+pub data Sea { turns: List<Int> } where turns.size == ring_count
+
+pub fn Sea.still() -> Sea { Sea { turns: List.filled(ring_count, 0) } }
+
+// The sea after a tick in which the mountain turned by `spin`.
+pub fn Sea.stirred(self, spin: Int) -> Sea {
+  // A ring only ever moves toward its inner neighbor, and never overtakes it.
+  claim every ring in 1..ring_count {
+    min(@turns[ring], @turns[ring - 1]) <= result.turns[ring] <= max(@turns[ring], @turns[ring - 1])
+  }
+
+  Sea { turns: List.filled_by(ring_count, ring => dragged(@turns[ring], @leader(ring, spin))) }
+}
+
+// Where a ring is being dragged to.
+fn Sea.leader(self, ring: Int, spin: Int) -> Int {
+  if ring == 0 { spin * lag } else { @turns[ring - 1] }
+}
+
+fn dragged(turn: Int, leader: Int) -> Int { turn + (leader - turn) / lag }
+
+// The distance from the mountain's axis to the middle of a ring, in ring widths.
+pub fn radius(ring: Int) -> Int { ring + 3 }
+
+// How far the worst ring's holes are from where they'd be in `other`. The same turn carries a hole
+// further on a wider ring.
+pub fn Sea.distance_to(self, other: Sea) -> Int {
+  claim every ring in 0..ring_count { @gap(other, ring) <= result }
+  claim result == 0 or any ring in 0..ring_count { @gap(other, ring) == result }
+
+  var widest = 0
+  for ring in 0..ring_count { widest = max(widest, @gap(other, ring)) }
+  widest
+}
+
+pub fn Sea.gap(self, other: Sea, ring: Int) -> Int {
+  (@turns[ring] - other.turns[ring]).abs() * radius(ring)
+}
