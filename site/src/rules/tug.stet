@@ -35,10 +35,6 @@ pub fn Tug.new() -> Tug {
 
 // The tug one tick later, when the hand asks for him to be drawn out by `wanted`.
 pub fn Tug.pulled(self, wanted: Int) -> Tug {
-  // Whatever one team gains the other gives up, and the mountain turns by just that much.
-  claim result.neck - @neck == @tail - result.tail
-  claim result.turn - @turn == result.neck - @neck
-
   // He goes the way that he's led, and never past the hand.
   claim if wanted > @turn and @turn < longest_draw { @turn < result.turn <= wanted }
   claim if wanted < @turn and @turn > 0 { wanted <= result.turn < @turn }
@@ -46,4 +42,11 @@ pub fn Tug.pulled(self, wanted: Int) -> Tug {
 
   gain = (wanted.clamp(0, longest_draw) - @turn).clamp(-fastest_haul, fastest_draw)
   Tug { neck: @neck + gain, tail: @tail - gain, turn: @turn + gain }
+}
+
+// Between any two moments, whatever one team gains the other gives up, and the mountain turns by
+// just that much.
+pub proof fn gains_are_given_up(earlier: Tug, later: Tug) {
+  claim later.neck - earlier.neck == earlier.tail - later.tail
+  claim later.turn - earlier.turn == later.neck - earlier.neck
 }
