@@ -1,0 +1,120 @@
+// The churning: the tug turns the mountain, the mountain stirs the sea, and each time that the
+// rings' holes meet, the treasure that they picture comes a step closer to lifting out.
+import ./sea { Sea }
+import ./treasure { Treasure }
+import ./tug { Tug, pixel }
+
+pub const meetings_to_raise = 3
+pub const all_meetings = meetings_to_raise * Treasure.all.size
+
+// The holes have met if the sea is within this distance of where they were cut.
+pub const tolerance = 38 * pixel
+
+// After this many ticks of the same strokes, the sea has forgotten whatever came before them.
+pub const settling_ticks = 6000
+
+pub type Phase = seeking(Treasure) | rising(Treasure) | finished
+
+pub type Churn {
+  pub readonly tug: Tug,
+  pub readonly sea: Sea,
+  // How the rings lie when their holes make a picture of the treasure that's sought.
+  pub readonly cut: Sea,
+  pub readonly meetings: Int,
+  pub readonly ticks_since_meeting: Int,
+}
+  claim 0 <= @meetings <= all_meetings and @ticks_since_meeting >= 0
+  claim if treasure_after(@meetings) is some(treasure) { @cut == cut_for(treasure) }
+
+pub fn Churn.new() -> Churn {
+  claim result.meetings == 0
+
+  Churn { tug: Tug(), sea: Sea.still(), cut: cut_for(:poison), meetings: 0, ticks_since_meeting: 0 }
+}
+
+pub fn treasure_after(meetings: Int) -> Treasure? { Treasure.all.get(meetings / meetings_to_raise) }
+
+// The treasures that have left the sea, including one that's still rising.
+pub fn Churn.raised(self) -> List<Treasure> {
+  claim if result.first() is some(first) { first == :poison }
+  claim if result.has(:nectar) {
+    result.last() == some(Treasure.nectar) and every treasure: Treasure { result.has(treasure) }
+  }
+
+  claim every treasure: Treasure { result.count(other => other == treasure) <= 1 }
+
+  Treasure.all[..@meetings / meetings_to_raise]
+}
+
+pub fn Churn.phase(self) -> Phase {
+  if @rising() is some(treasure) { return :rising(treasure) }
+  if treasure_after(@meetings) is some(treasure) { :seeking(treasure) } else { :finished }
+}
+
+fn Churn.rising(self) -> Treasure? {
+  if @meetings == 0 or @meetings % meetings_to_raise != 0 { return none }
+  treasure = try treasure_after(@meetings - 1)
+  if @ticks_since_meeting < treasure.rising_ticks() { treasure } else { none }
+}
+
+pub fn Churn.is_lined_up(self) -> Bool { @sea.distance_to(@cut) <= tolerance }
+
+// The holes stay together for several ticks, and that's only one meeting.
+fn Churn.awaits_meeting(self) -> Bool {
+  :seeking(treasure) = @phase() else return false
+  @ticks_since_meeting >= treasure.rhythm().period / 2
+}
+
+// The churning one tick later, when the hand asks for Vasuki to be drawn out by `wanted`.
+pub fn Churn.after_tick(self, wanted: Int) -> Churn {
+  // Only the serpent turns the mountain, and only the mountain stirs the sea.
+  claim result.tug == @tug.pulled(wanted)
+  claim result.sea == @sea.stirred(result.tug.turn - @tug.turn)
+
+  // Nothing that's been won is lost, and nothing is won unless the holes line up.
+  claim result.meetings == @meetings
+    or (result.meetings == @meetings + 1 and result.sea.distance_to(@cut) <= tolerance)
+
+  pulled = @tug.pulled(wanted)
+  next = Churn {
+    ..self,
+    tug: pulled,
+    sea: @sea.stirred(pulled.turn - @tug.turn),
+    ticks_since_meeting: @ticks_since_meeting + 1,
+  }
+
+  if next.awaits_meeting() and next.is_lined_up() { next.after_meeting() } else { next }
+}
+
+fn Churn.after_meeting(self) -> Churn {
+  proved require @meetings < all_meetings
+
+  meetings = @meetings + 1
+  cut = match treasure_after(meetings) {
+    some(treasure) if meetings % meetings_to_raise == 0 => cut_for(treasure)
+    else => @cut
+  }
+
+  Churn { ..self, cut, meetings, ticks_since_meeting: 0 }
+}
+
+// A treasure is cut out of the rings as they lie at the far end of a stroke, once they have settled
+// into its rhythm. That's why keeping the rhythm brings its holes back together.
+pub fn cut_for(treasure: Treasure) -> Sea { rehearse(treasure, ticks_to_cut(treasure)).1 }
+
+pub fn ticks_to_cut(treasure: Treasure) -> Int {
+  period = treasure.rhythm().period
+  settling_ticks.ceil_div(period) * period + period / 2
+}
+
+// The tug and the sea after a treasure's rhythm has been kept for a time, starting from rest.
+pub fn rehearse(treasure: Treasure, ticks: Int) -> (Tug, Sea) {
+  var serpent = Tug(), milk = Sea.still()
+  for tick in 0..ticks {
+    pulled = serpent.pulled(treasure.rhythm().draw_at(tick))
+    milk = milk.stirred(pulled.turn - serpent.turn)
+    serpent = pulled
+  }
+
+  (serpent, milk)
+}
