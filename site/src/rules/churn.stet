@@ -2,7 +2,7 @@
 // rings' holes meet, the treasure that they picture comes a step closer to lifting out.
 import ./sea { Sea }
 import ./treasure { Treasure }
-import ./tug { Tug, pixel }
+import ./tug { Tug, pixel, ticks_per_second }
 
 pub const meetings_to_raise = 3
 pub const all_meetings = meetings_to_raise * Treasure.all.size
@@ -77,7 +77,7 @@ pub fn Churn.after_tick(self, wanted: Int) -> Churn {
 
   pulled = @tug.pulled(wanted)
   next = Churn {
-    ..self,
+    ..copy self,
     tug: pulled,
     sea: @sea.stirred(pulled.turn - @tug.turn),
     ticks_since_meeting: @ticks_since_meeting + 1,
@@ -103,18 +103,34 @@ fn Churn.after_meeting(self) -> Churn {
 pub fn cut_for(treasure: Treasure) -> Sea { rehearse(treasure, ticks_to_cut(treasure)).1 }
 
 pub fn ticks_to_cut(treasure: Treasure) -> Int {
+  claim settling_ticks <= result < 60 * ticks_per_second
+
   period = treasure.rhythm().period
   settling_ticks.ceil_div(period) * period + period / 2
 }
 
 // The tug and the sea after a treasure's rhythm has been kept for a time, starting from rest.
-pub fn rehearse(treasure: Treasure, ticks: Int) -> (Tug, Sea) {
+fn rehearse(treasure: Treasure, ticks: Int) -> (Tug, Sea) {
+  require ticks >= 0
+
+  claim result == rehearsed(treasure, ticks)
+
   var serpent = Tug(), milk = Sea.still()
   for tick in 0..ticks {
+    invariant (serpent, milk) == rehearsed(treasure, tick)
+
     pulled = serpent.pulled(treasure.rhythm().draw_at(tick))
     milk = milk.stirred(pulled.turn - serpent.turn)
     serpent = pulled
   }
 
   (serpent, milk)
+}
+
+// This says the same as `rehearse`, a tick at a time, in a form that a proof can follow.
+pub spec fn rehearsed(treasure: Treasure, ticks: Int) -> (Tug, Sea) {
+  if ticks <= 0 or ticks > Int.max_value() { return (Tug(), Sea.still()) }
+  (serpent, milk) = rehearsed(treasure, ticks - 1)
+  pulled = serpent.pulled(treasure.rhythm().draw_at(ticks - 1))
+  (pulled, milk.stirred(pulled.turn - serpent.turn))
 }

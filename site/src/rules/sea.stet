@@ -1,19 +1,29 @@
 // The sea of milk is a stack of paper rings. The mountain drags the innermost for as long as it
 // turns, and every other ring is dragged by its inner neighbor. Each lags a little behind what
 // drags it, so a quick stroke is undone before it has traveled far, and a slow one isn't.
+import ./tug { fastest_draw }
 
 pub const ring_count = 9
 
 // In each tick, a ring makes up one part in this many of its distance from what drags it.
 pub const lag = 50
 
+// No ring ever turns further than this, since the mountain can only spin so fast.
+pub const widest_turn = fastest_draw * lag
+
 // How far each ring has turned from where it rests, from the innermost out.
-pub data Sea { turns: List<Int> } where turns.size == ring_count
+pub type Sea { pub readonly turns: List<Int> }
+  claim @turns.size == ring_count
+  claim every ring in 0..ring_count { -widest_turn <= @turns[ring] <= widest_turn }
 
 pub fn Sea.still() -> Sea { Sea { turns: List.filled(ring_count, 0) } }
 
 // The sea after a tick in which the mountain turned by `spin`.
 pub fn Sea.stirred(self, spin: Int) -> Sea {
+  require -fastest_draw <= spin <= fastest_draw
+
+  claim never panics
+
   // A ring only ever moves toward its inner neighbor, and never overtakes it.
   claim every ring in 1..ring_count {
     min(@turns[ring], @turns[ring - 1]) <= result.turns[ring] <= max(@turns[ring], @turns[ring - 1])

@@ -12,8 +12,8 @@ pub const resting_neck = 610 * pixel
 pub const longest_draw = 260 * pixel
 
 // The most that each team can gain in a tick. The gods haul more slowly than a hand can draw.
-const fastest_draw = 7 * pixel
-const fastest_haul = 4 * pixel
+pub const fastest_draw = 7 * pixel
+pub const fastest_haul = 4 * pixel
 
 pub type Tug {
   // The length between the mountain and his head, which is the asuras' share.
