@@ -1,6 +1,7 @@
-// Helpers for tests that churn.
+// Helpers that the tests of the rules share.
 import ./churn { Churn }
 import ./rhythm { Rhythm }
+import ./serpent { Serpent }
 import ./treasure { Treasure }
 
 pub fn after_strokes(take churn: Churn, rhythm: Rhythm, strokes: Int) -> Churn {
@@ -20,4 +21,12 @@ pub fn seeking(treasure: Treasure) -> Churn {
   }
 
   panic("the {treasure.name} was never reached")
+}
+
+// Whether he has all of his 127 links, and each is 20 pixels long.
+pub fn is_whole(serpent: Serpent) -> Bool {
+  joints = serpent.joints
+  links =
+    List.filled_by(joints.size - 1, i => (joints[i + 1].position - joints[i].position).length())
+  links.size == 127 and links.all(length => (length - 20.0).abs() < 0.000001)
 }

@@ -6,8 +6,8 @@ pub const ticks_per_second = 120
 // This many units of length make one pixel of the stage.
 pub const pixel = 10_000
 
-pub const serpent_length = 2500 * pixel
-pub const coiled_length = 1100 * pixel
+pub const serpent_length = 2540 * pixel
+pub const coiled_length = 1160 * pixel
 pub const resting_neck = 610 * pixel
 pub const longest_draw = 260 * pixel
 
@@ -50,3 +50,6 @@ pub proof fn gains_are_given_up(earlier: Tug, later: Tug) {
   claim later.neck - earlier.neck == earlier.tail - later.tail
   claim later.turn - earlier.turn == later.neck - earlier.neck
 }
+
+pub fn to_pixels(length: Int) -> F64 { F64(length) / F64(pixel) }
+pub fn to_seconds(ticks: Int) -> F64 { F64(ticks) / F64(ticks_per_second) }

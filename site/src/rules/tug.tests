@@ -5,7 +5,7 @@ fn held_at(take tug: Tug, wanted: Int) -> Tug {
 
 test "what the asuras draw out comes off the devas' end, and turns the mountain" {
   tug = held_at(Tug(), 100 * pixel)
-  expect (tug.neck, tug.tail, tug.turn) == (710 * pixel, 690 * pixel, 100 * pixel)
+  expect (tug.neck, tug.tail, tug.turn) == (710 * pixel, 670 * pixel, 100 * pixel)
 }
 
 test "he can't be drawn out past the end, however far the hand goes" {

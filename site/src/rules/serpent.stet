@@ -1,0 +1,84 @@
+// Vasuki's body is a chain of equal links. Every pose is made by laying those links along a path,
+// so no pose can make him longer or shorter.
+import vectors { Vec3, vec3 }
+import ./plane { Point, angle_of, heading, point }
+import ./tug { pixel, serpent_length }
+
+pub const link_length = 20
+pub const link_count = serpent_length / (link_length * pixel)
+
+// The middle of the mountain's waist, and how far from it he lies when he's wound tight.
+pub const waist = point(0.0, -135.0)
+pub const coil_radius = 88.0
+
+// A place, as seen from the mountain's waist. The angle counts whole turns too, so that two poses
+// can be blended without passing through the rock. `drop` moves it straight down the stage.
+pub data Place { angle: F64, radius: F64, drop: F64 = 0.0 }
+pub Place is vector
+
+pub fn Place.on_stage(self) -> Point { waist + heading(@angle) * @radius + point(0.0, @drop) }
+
+// Close to the mountain he stands out from the page, toward the viewer or away.
+fn Place.in_space(self) -> Vec3<F64> {
+  Vec3.of(
+    @on_stage(),
+    coil_radius * @angle.sin() * (coil_radius / max(@radius, coil_radius)).powi(2),
+  )
+}
+
+pub data Joint { position: Vec3<F64>, nearest: Place }
+
+pub fn Joint.on_stage(self) -> Point { @position.xy() }
+pub fn Joint.is_behind(self) -> Bool { @position.z < 0.0 }
+
+// His joints, from his head to the tip of his tail.
+pub type Serpent { pub readonly joints: List<Joint> }
+  claim (@joints.size - 1) * link_length * pixel == serpent_length
+
+// Lays him along a path that starts at his head. If it's too short, the rest of him lies straight.
+pub fn Serpent.along(path: [Place]) -> Serpent {
+  require not path.is_empty()
+
+  link = F64(link_length)
+  spots = path.map(place => place.in_space())
+  var position = spots[0], direction = vec3(1.0, 0.0, 0.0), ahead = 0
+  var joints: List<Joint> = [Joint { position, nearest: path[0] }]
+  for _ in 0..link_count {
+    var passed = position
+    while ahead < spots.size and (spots[ahead] - position).length() < link {
+      passed = spots[ahead]
+      ahead += 1
+    }
+
+    if ahead < spots.size {
+      direction = aim(passed - position, spots[ahead] - position) else direction
+    }
+
+    position += direction * link
+    joints.push(Joint { position, nearest: path[min(ahead, path.size - 1)] })
+  }
+
+  Serpent { joints }
+}
+
+// The direction in which a link's end meets the path, given a spot within its reach and the next.
+fn aim(near: Vec3<F64>, far: Vec3<F64>) -> Vec3<F64>? {
+  near.mix(far, (F64(link_length) - near.length()) / (far.length() - near.length())).normalize()
+}
+
+// A pose that's part of the way from this one to another.
+pub fn Serpent.blended(self, other: Serpent, share: F64) -> Serpent {
+  places =
+    List.filled_by(@joints.size, i => between(@joints[i].nearest, other.joints[i].nearest, share))
+
+  // Links only follow a path closely if its places are nearer together than their own ends.
+  Serpent.along(
+    List.filled_by(link_count * 4, i => between(places[i / 4], places[i / 4 + 1], F64(i % 4) / 4.0))
+  )
+}
+
+fn between(from: Place, to: Place, share: F64) -> Place { from + (to - from) * share }
+
+pub fn Serpent.head(self) -> Point { @joints[0].on_stage() }
+
+pub fn Serpent.facing(self) -> F64 { angle_of(@head() - @joints[2].on_stage()) }
