@@ -1,0 +1,70 @@
+// Before the teams take hold, Vasuki swims after the hand, and his body follows his head's trail.
+import math { pi, tau }
+import ./coils { Twist }
+import ./plane { Point, angle_of, heading, point }
+import ./serpent { Place, Serpent, coil_radius, link_count, link_length, waist }
+
+pub const turns_needed = 2
+
+// He stops this far short of the hand. It's more than his tightest turn, or he'd circle it forever.
+const resting_distance = 56.0
+const tightest_turn = 40.0
+const longest_step = 13.0
+
+const trail_spacing = 4.0
+const trail_size = link_count * link_length / 4 + 100
+
+pub type Winding { head: Place, direction: F64, trail: List<Place> }
+
+// He begins by swimming across the front of the sea, with his head raised.
+pub fn Winding.new() -> Winding {
+  start = place_near(Place { angle: 0.0, radius: 0.0 }, point(690.0, 150.0))
+  var trail: List<Place> = [start]
+  for step in 1..trail_size {
+    behind = trail[step - 1]
+    back = pi - 1.35 * (F64(step) * tau / 142.0).cos() + 0.5 * (F64(step) / 330.0 - 1.0)
+    trail.push(place_near(behind, behind.on_stage() + heading(back) * trail_spacing))
+  }
+
+  Winding { head: start, direction: -pi / 2.0, trail }
+}
+
+// The place of a point that's been reached from `previous`. The mountain keeps it from coming any
+// closer than a coil.
+fn place_near(previous: Place, at: Point) -> Place {
+  Place {
+    angle: previous.angle + shortest_turn(angle_of(at - waist) - previous.angle),
+    radius: max((at - waist).length(), coil_radius),
+  }
+}
+
+fn shortest_turn(angle: F64) -> F64 { (angle + pi).floor_mod(tau) - pi }
+
+// Swims toward `goal` for one tick.
+pub fn Winding.follow(edit self, goal: Point) {
+  offset = goal - @head.on_stage()
+  step = min((offset.length() - resting_distance) * 0.08, longest_step)
+  if step <= 0.0 { return }
+
+  sharpest = step / tightest_turn
+  @direction += shortest_turn(angle_of(offset) - @direction).clamp(-sharpest, sharpest)
+  @head = place_near(@head, @head.on_stage() + heading(@direction) * step)
+  if (@head.on_stage() - @trail[0].on_stage()).length() >= trail_spacing {
+    @trail.insert(0, @head)
+    @trail.truncate(trail_size)
+  }
+}
+
+pub fn Winding.serpent(self) -> Serpent { Serpent.along([@head] + @trail) }
+
+// How many times his head has gone round the mountain. Going back the other way unwinds him.
+pub fn Winding.turns(self) -> F64 { @head.angle.abs() / tau }
+
+pub fn Winding.is_wound(self) -> Bool { @turns() >= F64(turns_needed) }
+
+pub fn Winding.twist(self) -> Twist {
+  if @head.angle >= 0.0 { :clockwise } else { :counterclockwise }
+}
+
+// A goal that leads him on round the mountain, for someone who has no pointer.
+pub fn Winding.way_round(self) -> Point { waist + heading(@head.angle - 0.5) * 290.0 }
