@@ -41,6 +41,7 @@ pub fn Serpent.along(path: [Place]) -> Serpent {
 
   link = F64(link_length)
   spots = path.map(place => place.in_space())
+  onward = (spots[spots.size - 1] - spots[max(spots.size - 2, 0)]).normalize()
   var position = spots[0], direction = vec3(1.0, 0.0, 0.0), ahead = 0
   var joints: List<Joint> = [Joint { position, nearest: path[0] }]
   for _ in 0..link_count {
@@ -50,10 +51,13 @@ pub fn Serpent.along(path: [Place]) -> Serpent {
       ahead += 1
     }
 
-    if ahead < spots.size {
-      direction = aim(passed - position, spots[ahead] - position) else direction
+    turned = if ahead < spots.size {
+      aim(passed - position, spots[ahead] - position)
+    } else {
+      onward
     }
 
+    direction = turned else direction
     position += direction * link
     joints.push(Joint { position, nearest: path[min(ahead, path.size - 1)] })
   }

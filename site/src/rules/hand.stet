@@ -1,0 +1,32 @@
+// What the player's hand is doing, and what that asks of the serpent once he's wound.
+import ./coils { grip_level }
+import ./plane { Point }
+import ./rhythm { Rhythm }
+import ./tug { Tug, pixel }
+
+pub type Hand =
+  | away
+  // The pointer is at a point of the stage, which stands for a draw of so many pixels.
+  | pointing(at: Point, draw: F64)
+  | holding_key
+  | released_key
+
+pub const resting_rear = 1.35
+
+pub fn Hand.wanted_draw(self, tug: Tug, rhythm: Rhythm) -> Int {
+  // A key can't say how far or how fast, so it moves at the treasure's pace, and only the timing
+  // is left to the player. It gets to each end a little early, as a hand does.
+  pace = rhythm.length * pixel * 3 / rhythm.period
+  match self {
+    :away => 0
+    :pointing(_, draw) => (draw * F64(pixel)).to_int_clamped()
+    :holding_key => min(tug.turn + pace, rhythm.length * pixel)
+    :released_key => tug.turn - pace
+  }
+}
+
+// He lifts his head toward a pointer that's above it, and lowers it toward one that's below.
+pub fn Hand.wanted_rear(self) -> F64 {
+  :pointing(at, _) = self else return resting_rear
+  (1.0 + (grip_level - at.y) / 260.0).clamp(0.75, 1.6)
+}

@@ -1,0 +1,78 @@
+// The whole story, a tick at a time: Vasuki is led round the mountain, his coils tighten as the
+// teams take hold, and then the sea is churned.
+import ./churn { Churn, treasure_after }
+import ./coils { Twist, coiled }
+import ./hand { Hand, resting_rear }
+import ./plane { ease, mix }
+import ./rhythm { Rhythm }
+import ./serpent { Serpent }
+import ./treasure { Treasure }
+import ./tug { ticks_per_second }
+import ./winding { Winding }
+
+const tightening_ticks = 3 * ticks_per_second
+
+pub type Act = leading | tightening(ticks: Int) | churning
+
+pub type Story {
+  pub readonly act: Act,
+  pub readonly winding: Winding,
+  pub readonly churn: Churn,
+  // The angle through which his neck curls up.
+  rear: F64,
+}
+  // The mountain doesn't turn, and nothing rises, until the coils have gripped it.
+  claim @act == :churning or (@churn.tug.turn == 0 and @churn.meetings == 0)
+
+pub fn Story.new() -> Story {
+  Story { act: :leading, winding: Winding(), churn: Churn(), rear: resting_rear }
+}
+
+pub fn Story.tick(edit self, hand: Hand) {
+  match @act {
+    :leading => @lead(hand)
+    :tightening(ticks) if ticks < tightening_ticks => @act = :tightening(ticks + 1)
+    :tightening(_) => @act = :churning
+    :churning => @pull(hand)
+  }
+}
+
+fn Story.lead(edit self, hand: Hand) {
+  proved require @act == :leading
+
+  match hand {
+    :pointing(at, _) => @winding.follow(at)
+    :holding_key => @winding.follow(@winding.way_round())
+    :away | :released_key => return
+  }
+
+  if @winding.is_wound() { @act = :tightening(0) }
+}
+
+fn Story.pull(edit self, hand: Hand) {
+  proved require @act == :churning
+
+  @churn = @churn.after_tick(hand.wanted_draw(@churn.tug, @rhythm()))
+  @rear = mix(@rear, hand.wanted_rear(), 0.05)
+}
+
+// The rhythm of the treasure that's sought next. After the last, any gentle one will do.
+pub fn Story.rhythm(self) -> Rhythm {
+  (treasure_after(@churn.meetings) else Treasure.moon).rhythm()
+}
+
+// This goes from 0, while he swims free, to 1, once both teams have hold of him.
+pub fn Story.tightness(self) -> F64 {
+  match @act {
+    :leading => 0.0
+    :tightening(ticks) => F64(ticks) / F64(tightening_ticks)
+    :churning => 1.0
+  }
+}
+
+pub fn Story.serpent(self) -> Serpent {
+  if @act == :leading { return @winding.serpent() }
+  wound = coiled(@churn.tug, @winding.twist(), @rear)
+  if @act == :churning { return wound }
+  @winding.serpent().blended(wound, ease(@tightness(), 0.0, 0.75))
+}
