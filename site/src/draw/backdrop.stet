@@ -1,0 +1,68 @@
+// The sky, the far waves, the deep water round the sea of milk, and the two banks.
+import random
+import ../art/colors { hex, indigo, lapis }
+import ../art/paper { Cutout, scalloped, sheet }
+import ../art/scenery
+import ../rules/plane { Point, point }
+import ./pen { Pen, beyond }
+
+// The sky is a stack of discs behind the mountain, from the widest in.
+const sky_discs: List<Cutout> =
+  List.filled_by(7, i => [sheet(indigo, scalloped(0.0, 0.0, 1190.0 - 150.0 * F64(i), 64 - 7 * i))])
+
+const stars = scatter_stars()
+
+fn scatter_stars() -> List<Point> {
+  var rng = random.new(108), found = List<Point>()
+  for i in 0..90 {
+    found.push(
+      point(
+        -1080.0 + 120.0 * (F64(i % 18) + rng.float()),
+        -230.0 - 150.0 * (F64(i / 18) + rng.float()),
+      )
+    )
+  }
+
+  found
+}
+
+// `dawn` goes from 0, at night, to 1.
+pub fn draw_sky(pen: Pen, dawn: F64, seconds: F64) {
+  outer = hex(0x11163d).toward(hex(0x7c1f45), dawn)
+  inner = hex(0x35509c).toward(hex(0xf9a94a), dawn)
+  pen.band(-beyond, 0.0, outer)
+  for i, disc in sky_discs {
+    color = outer.toward(inner, (F64(i + 1) / F64(sky_discs.size)).pow(1.6))
+    pen.at(point(0.0, -190.0), () => pen.silhouette(disc, color))
+  }
+
+  for i, at in stars {
+    twinkle = 0.6 + 0.15 * F64(i % 3) + 0.2 * (seconds + F64(i)).sin()
+    pen.put(scenery.star, at, size: twinkle * (1.0 - 0.6 * dawn))
+  }
+}
+
+pub fn draw_far_waves(pen: Pen, seconds: F64) {
+  for i in -18..=18 {
+    pen.put(scenery.far_wave, point(80.0 * F64(i), 3.0 + 3.0 * (0.9 * seconds + F64(i)).sin()))
+  }
+}
+
+pub fn draw_banks(pen: Pen) {
+  for side in [-1.0, 1.0] {
+    for i in 0..12 {
+      pen.put(scenery.bank, point(side * (160.0 + 119.0 * F64(i)), 0.0), stretch: side)
+    }
+  }
+}
+
+const lilies = [(point(790.0, 330.0), 1.0), (point(640.0, 440.0), 0.8), (point(850.0, 455.0), 0.62)]
+
+pub fn draw_lilies(pen: Pen, seconds: F64) {
+  for side in [-1.0, 1.0] {
+    for (at, size) in lilies {
+      sway = 0.05 * (0.8 * seconds + side * at.x).sin()
+      pen.put(scenery.water_lily, point(side * at.x, at.y), angle: sway, size: size, stretch: side)
+    }
+  }
+}

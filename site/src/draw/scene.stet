@@ -1,0 +1,14 @@
+// The whole picture, from the back to the front.
+import ../rules/ring_angles { angle_of_turn }
+import ../rules/story { Story }
+import ./backdrop
+import ./milk
+import ./pen { Pen }
+
+pub fn draw(pen: Pen, story: Story, seconds: F64) {
+  backdrop.draw_sky(pen, 0.0, seconds)
+  backdrop.draw_far_waves(pen, seconds)
+  milk.draw(pen, story.churn.sea.turns.map(turn => angle_of_turn(turn, story.winding.twist())))
+  backdrop.draw_lilies(pen, seconds)
+  backdrop.draw_banks(pen)
+}

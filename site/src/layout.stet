@@ -1,0 +1,38 @@
+// Fits the stage to the canvas, and says what a pointer's position there stands for.
+import ./rules/hand { Hand }
+import ./rules/plane { Point, point }
+
+const stage_width = 1800.0
+const stage_height = 1030.0
+const sky_height = 525.0
+
+// `origin` is where the middle of the sea is on the canvas.
+pub data Layout { origin: Point, scale: F64, track: Track }
+
+// The line that strokes are measured along. They start at `rest`, and go to the left.
+pub data Track { rest: Point, size: F64 }
+
+const track_below_head = Track { rest: point(-560.0, 26.0), size: 1.0 }
+
+// On an upright phone that one would be narrower than a thumb, so a larger one lies below the sea.
+const track_below_sea = Track { rest: point(560.0, 850.0), size: 4.4 }
+const room_for_track = 620.0
+
+pub fn fit(width: F64, height: F64) -> Layout {
+  scale = max(min(width / stage_width, height / stage_height), 0.01)
+  is_upright = height / scale >= stage_height + room_for_track
+  used = if is_upright { stage_height + room_for_track } else { stage_height }
+  Layout {
+    origin: point(width / 2.0, (height - used * scale) / 2.0 + sky_height * scale),
+    scale,
+    track: if is_upright { track_below_sea } else { track_below_head },
+  }
+}
+
+pub fn Layout.hand_at(self, on_canvas: Point) -> Hand {
+  at = (on_canvas - @origin) / @scale
+  :pointing(at, (@track.rest.x - at.x) / @track.size)
+}
+
+expect fit(900.0, 615.0).hand_at(point(120.0, 262.5)) == :pointing(point(-660.0, -100.0), 100.0)
+expect fit(450.0, 800.0).track == track_below_sea

@@ -1,0 +1,21 @@
+// The story that's being played, and the hand that's playing it.
+import ./rules/hand { Hand }
+import ./rules/story { Story }
+import ./rules/tug { to_seconds }
+
+// A hidden tab gets no frames, and the story waits for it.
+const longest_frame = 0.25
+
+pub var story = Story()
+var hand = Hand.away
+var unplayed_seconds = 0.0
+
+pub fn move_hand(moved: Hand) { @hand = moved }
+
+pub fn advance(seconds: F64) {
+  @unplayed_seconds += min(seconds, longest_frame)
+  while @unplayed_seconds >= to_seconds(1) {
+    @unplayed_seconds -= to_seconds(1)
+    @story.tick(@hand)
+  }
+}

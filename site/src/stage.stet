@@ -1,0 +1,59 @@
+// The canvas: its frames, and the pointer that moves over it.
+import browser
+import ./draw/pen { Pen }
+import ./draw/scene
+import ./layout
+import ./play
+import ./rules/plane { point }
+
+// More pixels than this cost a great deal to fill, and hardly show.
+const sharpest = 2.0
+
+pub view Stage() {
+  <canvas
+    role="img"
+    aria-label="The sea of milk"
+    on.pointerdown={follow(event)}
+    on.pointermove={follow(event)}
+    on.pointerleave={play.move_hand(:away)}
+    on.pointercancel={play.move_hand(:away)}
+    on.mount={await animate(element)}
+  ></canvas>
+}
+
+fn follow(event: PointerEvent) {
+  play.move_hand(layout.fit(event.width, event.height).hand_at(point(event.x, event.y)))
+}
+
+fn animate(canvas: HTMLCanvasElement) {
+  context = canvas.get_context("2d", alpha: false) else return
+  var last_frame = await Window.next_frame()
+  loop {
+    now = await Window.next_frame()
+    play.advance((now - last_frame) / 1000.0)
+    last_frame = now
+
+    // Whatever sways or drifts by itself goes by this clock.
+    seconds = if Window.matches_media("(prefers-reduced-motion: reduce)") {
+      0.0
+    } else {
+      now / 1000.0
+    }
+
+    draw(canvas, context, seconds)
+  }
+}
+
+fn draw(canvas: HTMLCanvasElement, context: CanvasRenderingContext2D, seconds: F64) {
+  (width, height) = (F64(canvas.client_width), F64(canvas.client_height))
+  density = min(window.device_pixel_ratio, sharpest)
+  resize(canvas, (width * density).to_int_clamped(), (height * density).to_int_clamped())
+  fitted = layout.fit(width, height)
+  scene.draw(Pen(context, fitted.origin * density, fitted.scale * density), play.story, seconds)
+}
+
+// Setting a canvas's size makes the browser allocate it afresh, even if that hasn't changed.
+fn resize(canvas: HTMLCanvasElement, width: Int, height: Int) {
+  if canvas.width != width { canvas.width = width }
+  if canvas.height != height { canvas.height = height }
+}
