@@ -1,9 +1,12 @@
 // The whole picture, from the back to the front.
+import ../rules/coils { mountain_angle }
 import ../rules/ring_angles { angle_of_turn }
 import ../rules/story { Story }
 import ./backdrop
 import ./milk
+import ./mountain
 import ./pen { Pen }
+import ./snake
 
 pub fn draw(pen: Pen, story: Story, seconds: F64) {
   backdrop.draw_sky(pen, 0.0, seconds)
@@ -11,4 +14,9 @@ pub fn draw(pen: Pen, story: Story, seconds: F64) {
   milk.draw(pen, story.churn.sea.turns.map(turn => angle_of_turn(turn, story.winding.twist())))
   backdrop.draw_lilies(pen, seconds)
   backdrop.draw_banks(pen)
+
+  serpent = story.serpent()
+  snake.draw(pen, serpent, :behind)
+  mountain.draw(pen, mountain_angle(story.churn.tug, story.winding.twist()), seconds)
+  snake.draw(pen, serpent, :in_front)
 }

@@ -18,7 +18,7 @@ pub const grip_level = -118.0
 pub const tilt = 0.24
 
 const coiled_angle = 2.0 * tau
-const coil_spacing = 33.0
+const coil_spacing = 38.0
 const path_step = 4.0
 
 // The lengths beyond the teams' hands, which are free to curl.

@@ -1,0 +1,53 @@
+// What the page tests do with the pointer, and how they look at the canvas.
+import math { tau }
+import test_tabs { BrowserTab, TestColor, css, open_blank_tab, wait }
+
+// Few frames make a long story quick to test.
+pub fn open_page(width: Int = 1280, height: Int = 800) -> BrowserTab {
+  tab = open_blank_tab()
+  tab.resize(width, height)
+  tab.visit("/")
+  tab.set_frame_rate(5)
+  wait(400ms)
+  tab
+}
+
+// Where a point of the stage is on the canvas, in a window that's wider than it's high.
+fn on_canvas(tab: BrowserTab, x: F64, y: F64) -> (F64, F64) {
+  box = tab.bounding_box(css("canvas"))
+  scale = min(box.width / 1800.0, box.height / 1030.0)
+  (box.width / 2.0 + x * scale, box.height / 2.0 + (y + 10.0) * scale)
+}
+
+pub fn point_to(tab: BrowserTab, x: F64, y: F64) {
+  (left, top) = on_canvas(tab, x, y)
+  tab.point_at(css("canvas"), left, top)
+}
+
+pub fn color_at(tab: BrowserTab, x: F64, y: F64) -> TestColor {
+  (left, top) = on_canvas(tab, x, y)
+  tab.color_at(css("canvas"), left, top)
+}
+
+// Whether there's a green link close to this point. One pixel might land on a brass pin.
+pub fn is_serpent_at(tab: BrowserTab, x: F64, y: F64) -> Bool {
+  [-6.0, 0.0, 6.0].any(shift => {
+    color = color_at(tab, x + shift, y + shift)
+    color.g > color.r + 40 and color.g > color.b
+  })
+}
+
+// Moves the pointer clockwise round the mountain, by eighths of a turn.
+pub fn circle(tab: BrowserTab, from: Int, to: Int) {
+  for eighth in from..=to {
+    angle = tau * F64(eighth) / 8.0
+    point_to(tab, 300.0 * angle.cos(), -135.0 + 280.0 * angle.sin())
+    wait(200ms)
+  }
+}
+
+pub fn wind(tab: BrowserTab) {
+  circle(tab, 0, 18)
+  point_to(tab, -560.0, -200.0)
+  wait(3200ms)
+}
