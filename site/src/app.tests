@@ -11,8 +11,8 @@ test "the page opens on a white sea under a night sky" {
 test "once he's wound, what's drawn out on the left is gone from the right" {
   tab = open_page()
   wind(tab)
-  expect is_serpent_at(tab, 660.0, -118.0) and not is_serpent_at(tab, -700.0, -118.0)
+  expect is_serpent_at(tab, 600.0, -93.0) and not is_serpent_at(tab, -700.0, -93.0)
   point_to(tab, -820.0, -200.0)
   wait(1s)
-  expect is_serpent_at(tab, -700.0, -118.0) and not is_serpent_at(tab, 660.0, -118.0)
+  expect is_serpent_at(tab, -700.0, -93.0) and not is_serpent_at(tab, 600.0, -93.0)
 }

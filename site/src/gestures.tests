@@ -29,10 +29,10 @@ pub fn color_at(tab: BrowserTab, x: F64, y: F64) -> TestColor {
   tab.color_at(css("canvas"), left, top)
 }
 
-// Whether there's a green link close to this point. One pixel might land on a brass pin.
+// Whether there's a green link within 24 pixels of this point, which a pin or an arm may cover.
 pub fn is_serpent_at(tab: BrowserTab, x: F64, y: F64) -> Bool {
-  [-6.0, 0.0, 6.0].any(shift => {
-    color = color_at(tab, x + shift, y + shift)
+  [0.0, -8.0, 8.0, -16.0, 16.0, -24.0, 24.0].any(shift => {
+    color = color_at(tab, x + shift, y)
     color.g > color.r + 40 and color.g > color.b
   })
 }

@@ -1,4 +1,6 @@
-import ./colors { brass, cream, gold, indigo, jade, lime, madder, milk, peacock, saffron, soot, vermilion }
+import ./colors {
+  brass, cream, gold, indigo, jade, lime, madder, milk, peacock, saffron, soot, vermilion,
+}
 import ./paper { Cutout, circle, dots, ink, paint, sheet, strip }
 
 const plate = "M0-16Q-12-17-22-13A13 13 0 0 0-22 13Q-12 17 0 16A16 16 0 0 0 0-16Z"

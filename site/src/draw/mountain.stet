@@ -22,8 +22,12 @@ const tiers = [
   Tier { level: -36.0, radius: 54.0, crags: 8, flare: 0.15 },
 ]
 
-const crags: List<Cutout> = [lotus, mauve, sandal, rose, gold].map(color => mandara.crag(color.toward(clay, 0.45)))
-const peaks: List<Cutout> = [mauve, azure.toward(mauve, 0.4)].map(color => mandara.peak(color, milk))
+const crags: List<Cutout> =
+  [lotus, mauve, sandal, rose, gold].map(color => mandara.crag(color.toward(clay, 0.45)))
+
+const peaks: List<Cutout> =
+  [mauve, azure.toward(mauve, 0.4)].map(color => mandara.peak(color, milk))
+
 const summit = mandara.peak(rose, gold)
 const peak_count = 6
 
@@ -58,7 +62,12 @@ fn draw_peaks(pen: Pen, angle: F64) {
       pen.put(summit, point(0.0, -270.0), size: 1.12)
     }
 
-    pen.put(peaks[i % 2], around(-292.0, 112.0, bearing), size: 0.6 + 0.07 * F64(i % 3), stretch: 1.1)
+    pen.put(
+      peaks[i % 2],
+      around(-292.0, 112.0, bearing),
+      size: 0.6 + 0.07 * F64(i % 3),
+      stretch: 1.1,
+    )
   }
 }
 

@@ -7,6 +7,7 @@ import ./milk
 import ./mountain
 import ./pen { Pen }
 import ./snake
+import ./teams
 
 pub fn draw(pen: Pen, story: Story, seconds: F64) {
   backdrop.draw_sky(pen, 0.0, seconds)
@@ -16,7 +17,13 @@ pub fn draw(pen: Pen, story: Story, seconds: F64) {
   backdrop.draw_banks(pen)
 
   serpent = story.serpent()
+  teams.draw_bodies(pen, story)
+
+  // Until the teams reach for him, he passes in front of their arms too.
+  is_held = story.hold() > 0.0
+  if not is_held { teams.draw_near_arms(pen, story) }
   snake.draw(pen, serpent, :behind)
   mountain.draw(pen, mountain_angle(story.churn.tug, story.winding.twist()), seconds)
   snake.draw(pen, serpent, :in_front)
+  if is_held { teams.draw_near_arms(pen, story) }
 }

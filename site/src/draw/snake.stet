@@ -20,8 +20,14 @@ fn draw_link(pen: Pen, serpent: Serpent, link: Int) {
   (front, back) = (serpent.joints[link].on_stage(), serpent.joints[link + 1].on_stage())
 
   // Toward the tail his links get thinner, but no shorter.
-  girth = mix(0.2, 1.0, ease(F64(link_count - link), -4.0, 16.0))
-  pen.put(vasuki.links[link % 2], front, angle: angle_of(front - back), size: girth, stretch: 1.0 / girth)
+  girth = mix(0.2, 1.0, ease(F64(link_count - link), -3.0, 11.0))
+  pen.put(
+    vasuki.links[link % 2],
+    front,
+    angle: angle_of(front - back),
+    size: girth,
+    stretch: 1.0 / girth,
+  )
 }
 
 fn draw_heads(pen: Pen, serpent: Serpent) {

@@ -12,7 +12,7 @@ pub table Twist    | sign: F64 {
 }
 
 // The height at which both teams hold him.
-pub const grip_level = -118.0
+pub const grip_level = -102.0
 
 // The mountain is seen from a little above, so a circle round it is this much as high as it's wide.
 pub const tilt = 0.24
@@ -28,7 +28,7 @@ pub const free_tail = 90.0
 // `rearing` is the angle through which his neck curls up.
 pub fn coiled(tug: Tug, twist: Twist, rearing: F64) -> Serpent {
   neck = strand(to_pixels(tug.neck), coil_level(coiled_angle, twist), free_neck, rearing)
-  tail = strand(to_pixels(tug.tail), coil_level(0.0, twist), free_tail, 1.3)
+  tail = strand(to_pixels(tug.tail), coil_level(0.0, twist), free_tail, 0.85)
   Serpent.along(
     neck.reversed().map(at => beside_mountain(point(-at.x, at.y), coiled_angle, twist))
       + around_mountain(twist)

@@ -70,6 +70,9 @@ pub fn Story.tightness(self) -> F64 {
   }
 }
 
+// The teams reach for him once he has nearly settled.
+pub fn Story.hold(self) -> F64 { ease(@tightness(), 0.65, 1.0) }
+
 pub fn Story.serpent(self) -> Serpent {
   if @act == :leading { return @winding.serpent() }
   wound = coiled(@churn.tug, @winding.twist(), @rear)
