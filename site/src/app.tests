@@ -1,5 +1,5 @@
-import test_tabs { wait }
-import ./gestures { color_at, is_serpent_at, open_page, point_to, wind }
+import test_tabs { BrowserTab, TestColor, wait }
+import ./gestures { color_at, is_serpent_at, open_page, point_to, stroke, wind }
 
 with test_tabs
 
@@ -15,4 +15,20 @@ test "once he's wound, what's drawn out on the left is gone from the right" {
   point_to(tab, -820.0, -200.0)
   wait(1s)
   expect is_serpent_at(tab, -700.0, -93.0) and not is_serpent_at(tab, 600.0, -93.0)
+}
+
+// How many of some points across the inner rings have this color.
+fn count_in_sea(tab: BrowserTab, color: TestColor) -> Int {
+  List.filled_by(15, i => color_at(tab, 20.0 * F64(i - 7), 290.0)).count(found => found == color)
+}
+
+test "the holes are dark at first, and the poison lifts out of them in its own color" {
+  set_time_limit(3m)
+  (indigo, mauve) =
+    (TestColor { r: 27, g: 37, b: 89, a: 255 }, TestColor { r: 154, g: 98, b: 163, a: 255 })
+  tab = open_page()
+  wind(tab)
+  expect count_in_sea(tab, indigo) > 3 and count_in_sea(tab, mauve) == 0
+  for _ in 0..6 { stroke(tab, 170.0, 1800ms) }
+  expect count_in_sea(tab, mauve) > 1
 }

@@ -51,3 +51,12 @@ pub fn wind(tab: BrowserTab) {
   point_to(tab, -560.0, -200.0)
   wait(3200ms)
 }
+
+// Draws him out by `length` and lets him back, moving once in each frame.
+pub fn stroke(tab: BrowserTab, length: F64, time: Duration) {
+  frames = time.ms() / 200
+  for frame in 1..=frames {
+    point_to(tab, -560.0 - length * (1.0 - (tau * F64(frame) / F64(frames)).cos()) / 2.0, -200.0)
+    wait(200ms)
+  }
+}

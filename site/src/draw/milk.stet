@@ -1,36 +1,82 @@
-// The sea of milk, seen at a slant.
-import ../art/colors { ash, indigo, pearl }
+// The sea of milk, seen at a slant, and the holes that are cut in its rings.
+import ../art/colors { Color, indigo, madder, milk, saffron }
 import ../art/rings { eddy, rings, swells }
-import ../rules/plane { point }
+import ../art/treasures { picture }
+import ../rules/churn { Churn, meetings_to_raise, treasure_after }
+import ../rules/coils { Twist }
+import ../rules/holes
+import ../rules/plane { ease, point }
+import ../rules/treasure { Treasure }
+import ../rules/tug { to_pixels, to_seconds }
 import ./pen { Pen, beyond }
+import ./places
 
 // A ring is drawn this much as high as it's wide.
-pub const slant = 0.58
+const slant = 0.58
+
+// A ring turns through one radian for this much of the sea's own measure.
+const pixels_per_radian = 58.0
 
 const below_horizon = "M{-beyond} 0H{beyond}V{beyond}H{-beyond}Z"
 const middle = point(0.0, 0.0)
 
-// `angles` says how far each ring has turned.
-pub fn draw(pen: Pen, angles: [F64]) {
+pub fn draw(pen: Pen, churn: Churn, twist: Twist) {
+  angles = churn.sea.turns.map(turn => to_angle(turn, twist))
+  offsets = holes.offsets(churn).map(turn => to_angle(turn, twist))
   pen.band(0.0, beyond, indigo)
   pen.within(below_horizon, () => {
-    slanted(pen, 0.0, 0.0, () => pen.paste(swells))
-    for ring in reverse 0..rings.size { draw_ring(pen, ring, angles[ring]) }
-    slanted(pen, 0.0, 1.5 * angles[0], () => pen.paste(eddy))
+    slanted(pen, 0.0, () => pen.paste(swells))
+    for ring in reverse 0..rings.size {
+      slanted(pen, angles[ring], () => draw_shade(pen, ring), depth: 8.0)
+      slanted(pen, angles[ring], () => draw_ring(pen, ring, churn, offsets[ring] - angles[ring]))
+    }
+
+    slanted(pen, 1.5 * angles[0], () => pen.paste(eddy))
   })
 }
 
-fn draw_ring(pen: Pen, ring: Int, angle: F64) {
-  disc = rings[ring].disc
-  slanted(pen, 6.0, angle, () => pen.silhouette(disc, pearl))
-  slanted(pen, 0.0, angle, () => {
-    pen.paste(disc)
-    pen.paste(rings[ring].piercings)
+fn to_angle(turn: Int, twist: Twist) -> F64 { twist.sign * to_pixels(turn) / pixels_per_radian }
+
+fn draw_shade(pen: Pen, ring: Int) {
+  pen.faded(0.09, () => pen.silhouette(rings[ring].disc, indigo))
+}
+
+// Each ring has the whole picture cut in it, and the rings above hide all but one strip of that.
+fn draw_ring(pen: Pen, ring: Int, churn: Churn, cut_angle: F64) {
+  pen.paste(rings[ring].disc)
+  pen.paste(rings[ring].piercings)
+  treasure = treasure_after(churn.meetings) else return
+  pen.within(rings[ring].disc[0].outline, () => {
+    pen.at(middle, () => draw_hole(pen, treasure, hole_color(churn)), angle: cut_angle)
   })
+}
+
+// The hole is cut tall, so that it looks right at a slant.
+fn draw_hole(pen: Pen, treasure: Treasure, color: Color) {
+  spot = places.in_sea(treasure)
+  from_above = point(spot.at.x, spot.at.y / slant)
+  pen.at(
+    from_above,
+    () => pen.silhouette(picture(treasure), color),
+    size: spot.size / slant,
+    stretch: slant,
+  )
+}
+
+// The holes open as the last treasure settles, and glow more warmly after each meeting.
+fn hole_color(churn: Churn) -> Color {
+  if churn.phase() is :rising(last) {
+    return milk.toward(
+      indigo,
+      ease(to_seconds(churn.ticks_since_meeting - last.rising_ticks()), -1.5, 0.0),
+    )
+  }
+
+  [indigo, madder, saffron][churn.meetings % meetings_to_raise]
 }
 
 // Draws on a turned sheet that lies `depth` below the surface.
-fn slanted(pen: Pen, depth: F64, angle: F64, draw_flat: fn()) {
+fn slanted(pen: Pen, angle: F64, draw_flat: fn(), depth: F64 = 0.0) {
   pen.at(
     point(0.0, depth),
     () => pen.at(middle, draw_flat, angle: angle),
