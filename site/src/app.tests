@@ -22,7 +22,7 @@ fn count_in_sea(tab: BrowserTab, color: TestColor) -> Int {
   List.filled_by(15, i => color_at(tab, 20.0 * F64(i - 7), 290.0)).count(found => found == color)
 }
 
-test "the holes are dark at first, and the poison lifts out of them in its own color" {
+test "the poison lifts out of dark holes in its own color, and turns Shiva's throat blue" {
   set_time_limit(3m)
   (indigo, mauve) =
     (TestColor { r: 27, g: 37, b: 89, a: 255 }, TestColor { r: 154, g: 98, b: 163, a: 255 })
@@ -31,4 +31,7 @@ test "the holes are dark at first, and the poison lifts out of them in its own c
   expect count_in_sea(tab, indigo) > 3 and count_in_sea(tab, mauve) == 0
   for _ in 0..6 { stroke(tab, 170.0, 1800ms) }
   expect count_in_sea(tab, mauve) > 1
+  expect color_at(tab, 752.0, -403.0).r > 200
+  wait(11s)
+  expect color_at(tab, 752.0, -403.0) == TestColor { r: 47, g: 86, b: 181, a: 255 }
 }

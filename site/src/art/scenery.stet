@@ -6,6 +6,9 @@ import ./paper { Cutout, dots, ink, paint, sheet }
 
 pub const star: Cutout = [paint(cream, "M0-8Q1-1 8 0Q1 1 0 8Q-1 1-8 0Q-1-1 0-8Z")]
 
+pub const petals: List<Cutout> =
+  [lotus, gold, milk].map(color => [sheet(color, "M0 11Q-15-1 0-13Q15-1 0 11Z")])
+
 pub const cloud: Cutout = [
   sheet(
     ash,

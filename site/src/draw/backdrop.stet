@@ -3,7 +3,7 @@ import random
 import ../art/colors { hex, indigo, lapis }
 import ../art/paper { Cutout, scalloped, sheet }
 import ../art/scenery
-import ../rules/plane { Point, point }
+import ../rules/plane { Point, ease, mix, point }
 import ./pen { Pen, beyond }
 
 // The sky is a stack of discs behind the mountain, from the widest in.
@@ -64,5 +64,23 @@ pub fn draw_lilies(pen: Pen, seconds: F64) {
       sway = 0.05 * (0.8 * seconds + side * at.x).sin()
       pen.put(scenery.water_lily, point(side * at.x, at.y), angle: sway, size: size, stretch: side)
     }
+  }
+}
+
+// Flowers rain from heaven once the nectar is won.
+pub fn draw_petals(pen: Pen, size: F64, seconds: F64) {
+  if size <= 0.0 { return }
+  for i, start in stars {
+    drift = seconds + F64(i)
+    fallen = (start.y / 750.0 + seconds * (0.035 + 0.005 * F64(i % 4))).floor_mod(1.0)
+    at = point(start.x + 30.0 * (0.8 * drift).sin(), mix(-700.0, 480.0, fallen))
+    growth = ease(fallen, 0.0, 0.1) - ease(fallen, 0.9, 1.0)
+    pen.put(
+      scenery.petals[i % 3],
+      at,
+      angle: drift,
+      size: size * growth,
+      stretch: (1.3 * drift).cos(),
+    )
   }
 }

@@ -18,8 +18,10 @@ pub table in_sea(treasure: Treasure) -> Spot {
   else    => spot(0.0, 292.0, 1.75)
 }
 
+pub const shivas_seat = point(752.0, -305.0)
+
 pub table at_rest(treasure: Treasure) -> Spot {
-  :poison   => spot(668.0, -372.0, 0.17)
+  :poison   => Spot { at: shivas_seat + point(-74.0, -92.0), size: 0.17 }
   :moon     => spot(-735.0, -425.0, 0.66)
   :cow      => spot(-525.0, -412.0, 0.74)
   :conch    => spot(-315.0, -425.0, 0.62)

@@ -16,6 +16,12 @@ const ray: Cutout = [paint(gold, "M-8-134L0-176L8-134Z")]
 // Where a treasure is held up to be seen, before it goes to its place.
 const shown = spot(0.0, 268.0, 1.32)
 
+// How far a treasure has got through its rising. That's 0 before it, and all of it afterward.
+pub fn seconds_risen(churn: Churn, treasure: Treasure) -> F64 {
+  if churn.phase() == :rising(treasure) { return to_seconds(churn.ticks_since_meeting) }
+  if churn.raised().has(treasure) { to_seconds(treasure.rising_ticks()) } else { 0.0 }
+}
+
 pub fn draw_in_sky(pen: Pen, churn: Churn, seconds: F64) {
   for treasure in churn.raised() {
     if treasure is :poison | :nectar or churn.phase() == :rising(treasure) { continue }
