@@ -59,3 +59,36 @@ h1 {
   font-weight: 400;
   line-height: 1.2;
 }
+
+main > footer p {
+  margin: 0;
+}
+
+.tally {
+  display: flex;
+  gap: 5px;
+  padding-top: 4px;
+}
+
+.tally span {
+  width: 12px;
+  height: 12px;
+  border: 1px solid var(--gold);
+  border-radius: 50%;
+  background: linear-gradient(var(--gold), var(--gold)) bottom no-repeat;
+}
+
+.inscription {
+  text-align: center;
+  text-wrap: balance;
+  line-height: 1.3;
+}
+
+.headline {
+  font-size: 1.45rem;
+}
+
+.detail {
+  color: var(--gold);
+  font-size: 1.12rem;
+}

@@ -1,10 +1,40 @@
+import ./play
+import ./rules/churn { meetings_to_raise }
+import ./rules/treasure { Treasure }
 import ./stage { Stage }
+import ./words
 
 view Page() {
   <main class="dark">
     <div class="stage"><Stage/></div>
     <footer>
-      <h1>"The Serpent and the Mountain"</h1>
+      <hgroup>
+        <h1>"The Serpent and the Mountain"</h1>
+        <Tally/>
+      </hgroup>
+      <Inscription/>
     </footer>
   </main>
+}
+
+view Inscription() {
+  live caption = words.caption(play.story)
+
+  <div class="inscription">
+    <p class="headline" role="status">{@caption.headline}</p>
+    <p class="detail" role="status">{@caption.detail}</p>
+  </div>
+}
+
+// There's a bead for each treasure, which fills a little more each time that its holes meet.
+view Tally() {
+  live meetings = play.story.churn.meetings
+  live raised = play.story.churn.raised().size
+
+  <p class="tally" role="img" aria-label="{@raised} of {Treasure.all.size} raised">
+    for place in 0..Treasure.all.size {
+      met = (@meetings - place * meetings_to_raise).clamp(0, meetings_to_raise)
+      <span style.background-size="100% {100 * met / meetings_to_raise}%"></span>
+    }
+  </p>
 }

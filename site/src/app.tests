@@ -1,5 +1,5 @@
-import test_tabs { BrowserTab, TestColor, wait }
-import ./gestures { color_at, is_serpent_at, open_page, point_to, stroke, wind }
+import test_tabs { BrowserTab, TestColor, css, wait }
+import ./gestures { caption, circle, color_at, is_serpent_at, open_page, point_to, stroke, wind }
 
 with test_tabs
 
@@ -9,6 +9,7 @@ test "the page opens on a white sea under a night sky" {
 }
 
 test "once he's wound, what's drawn out on the left is gone from the right" {
+  set_time_limit(3m)
   tab = open_page()
   wind(tab)
   expect is_serpent_at(tab, 600.0, -93.0) and not is_serpent_at(tab, -700.0, -93.0)
@@ -34,4 +35,29 @@ test "the poison lifts out of dark holes in its own color, and turns Shiva's thr
   expect color_at(tab, 752.0, -403.0).r > 200
   wait(11s)
   expect color_at(tab, 752.0, -403.0) == TestColor { r: 47, g: 86, b: 181, a: 255 }
+}
+
+test "the caption counts his turns, and then says how to churn" {
+  set_time_limit(3m)
+  tab = open_page()
+  expect caption(tab)[0] == "Lead Vasuki twice around the mountain."
+  circle(tab, 0, 11)
+  expect caption(tab)[0] == "Once more around."
+  circle(tab, 12, 18)
+  expect caption(tab)[1] == "The asuras take hold at his neck, and the devas at his tail."
+  wait(3s)
+  expect caption(tab)[0] == "Something dark lies near. Brisk strokes will stir it."
+  for _ in 0..2 { stroke(tab, 70.0, 1800ms) }
+  expect caption(tab)[1] == "Longer strokes. Go all the way from flag to flag."
+}
+
+test "the flags are a stroke apart, and the bead between them is under the pointer" {
+  set_time_limit(3m)
+  tab = open_page()
+  wind(tab)
+  point_to(tab, -650.0, -200.0)
+  wait(1s)
+  red = TestColor { r: 216, g: 64, b: 44, a: 255 }
+  expect color_at(tab, -550.0, -8.0) == red and color_at(tab, -740.0, -8.0) == red
+  expect color_at(tab, -650.0, 26.0) == TestColor { r: 47, g: 165, b: 131, a: 255 }
 }

@@ -60,3 +60,6 @@ pub fn stroke(tab: BrowserTab, length: F64, time: Duration) {
     wait(200ms)
   }
 }
+
+// The headline, and the line below it.
+pub fn caption(tab: BrowserTab) -> List<Text> { tab.texts(css(".inscription p")) }

@@ -18,6 +18,8 @@ const track_below_head = Track { rest: point(-560.0, 26.0), size: 1.0 }
 const track_below_sea = Track { rest: point(560.0, 850.0), size: 4.4 }
 const room_for_track = 620.0
 
+pub fn Track.is_below_head(self) -> Bool { self == track_below_head }
+
 pub fn fit(width: F64, height: F64) -> Layout {
   scale = max(min(width / stage_width, height / stage_height), 0.01)
   is_upright = height / scale >= stage_height + room_for_track

@@ -5,6 +5,7 @@ import ./draw/scene
 import ./layout
 import ./play
 import ./rules/plane { point }
+import ./words
 
 // More pixels than this cost a great deal to fill, and hardly show.
 const sharpest = 2.0
@@ -12,7 +13,7 @@ const sharpest = 2.0
 pub view Stage() {
   <canvas
     role="img"
-    aria-label="The sea of milk"
+    aria-label={words.describe(play.story)}
     on.pointerdown={follow(event)}
     on.pointermove={follow(event)}
     on.pointerleave={play.move_hand(:away)}
@@ -49,7 +50,8 @@ fn draw(canvas: HTMLCanvasElement, context: CanvasRenderingContext2D, seconds: F
   density = min(window.device_pixel_ratio, sharpest)
   resize(canvas, (width * density).to_int_clamped(), (height * density).to_int_clamped())
   fitted = layout.fit(width, height)
-  scene.draw(Pen(context, fitted.origin * density, fitted.scale * density), play.story, seconds)
+  pen = Pen(context, fitted.origin * density, fitted.scale * density)
+  scene.draw(pen, play.story, fitted.track, seconds)
 }
 
 // Setting a canvas's size makes the browser allocate it afresh, even if that hasn't changed.

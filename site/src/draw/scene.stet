@@ -1,10 +1,12 @@
 // The whole picture, from the back to the front.
+import ../layout { Track }
 import ../rules/churn { Churn }
 import ../rules/coils { mountain_angle }
 import ../rules/plane { ease }
 import ../rules/story { Story }
 import ../rules/treasure { Treasure }
 import ./backdrop
+import ./guides
 import ./milk
 import ./mountain
 import ./pen { Pen }
@@ -13,7 +15,7 @@ import ./rising { seconds_risen }
 import ./snake
 import ./teams
 
-pub fn draw(pen: Pen, story: Story, seconds: F64) {
+pub fn draw(pen: Pen, story: Story, track: Track, seconds: F64) {
   backdrop.draw_sky(pen, dawn(story.churn), seconds)
   rising.draw_in_sky(pen, story.churn, seconds)
   backdrop.draw_far_waves(pen, seconds)
@@ -22,6 +24,8 @@ pub fn draw(pen: Pen, story: Story, seconds: F64) {
   backdrop.draw_banks(pen)
   poison.draw_gloom(pen, story.churn)
   poison.draw_shiva(pen, story.churn)
+  guides.draw_way_round(pen, story, seconds)
+  guides.draw_track(pen, story, track)
   draw_churners(pen, story, seconds)
   backdrop.draw_petals(pen, ease(seconds_risen(story.churn, :nectar), 2.0, 5.0), seconds)
   rising.draw_in_front(pen, story.churn, seconds)

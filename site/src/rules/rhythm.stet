@@ -2,7 +2,7 @@ import math { tau }
 import ./tug { pixel, ticks_per_second }
 
 // A stroke goes out and back. Its length is in pixels, and its period in ticks.
-pub data Rhythm { length: Int, period: Int } where 0 <= length <= 1000 and 2 <= period <= 2000
+pub data Rhythm { length: Int, period: Int } where 1 <= length <= 1000 and 2 <= period <= 2000
 
 pub fn rhythm(length: Int, milliseconds: Int) -> Rhythm {
   Rhythm { length, period: milliseconds * ticks_per_second / 1000 }

@@ -1,6 +1,7 @@
 // The whole story, a tick at a time: Vasuki is led round the mountain, his coils tighten as the
 // teams take hold, and then the sea is churned.
 import ./churn { Churn, treasure_after }
+import ./coach { Coach }
 import ./coils { Twist, coiled }
 import ./hand { Hand, resting_rear }
 import ./plane { ease, mix }
@@ -11,6 +12,7 @@ import ./tug { ticks_per_second }
 import ./winding { Winding }
 
 const tightening_ticks = 3 * ticks_per_second
+const unaided_strokes = 5
 
 pub type Act = leading | tightening(ticks: Int) | churning
 
@@ -18,6 +20,7 @@ pub type Story {
   pub readonly act: Act,
   pub readonly winding: Winding,
   pub readonly churn: Churn,
+  pub readonly coach: Coach,
   // The angle through which his neck curls up.
   rear: F64,
 }
@@ -25,7 +28,7 @@ pub type Story {
   claim @act == :churning or (@churn.tug.turn == 0 and @churn.meetings == 0)
 
 pub fn Story.new() -> Story {
-  Story { act: :leading, winding: Winding(), churn: Churn(), rear: resting_rear }
+  Story { act: :leading, winding: Winding(), churn: Churn(), coach: Coach(0), rear: resting_rear }
 }
 
 pub fn Story.tick(edit self, hand: Hand) {
@@ -54,11 +57,21 @@ fn Story.pull(edit self, hand: Hand) {
 
   @churn = @churn.after_tick(hand.wanted_draw(@churn.tug, @rhythm()))
   @rear = mix(@rear, hand.wanted_rear(), 0.05)
+  if @churn.phase() is :seeking(_) {
+    @coach.watch(@churn.tug.turn, @rhythm())
+  } else {
+    @coach = Coach(@churn.tug.turn)
+  }
 }
 
 // The rhythm of the treasure that's sought next. After the last, any gentle one will do.
 pub fn Story.rhythm(self) -> Rhythm {
   (treasure_after(@churn.meetings) else Treasure.moon).rhythm()
+}
+
+// A lamp shows the pace of the first treasure, and of any other that's proving hard to find.
+pub fn Story.is_lamp_lit(self) -> Bool {
+  @churn.raised().is_empty() or @coach.strokes >= unaided_strokes
 }
 
 // This goes from 0, while he swims free, to 1, once both teams have hold of him.

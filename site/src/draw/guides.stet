@@ -1,0 +1,63 @@
+// What shows the player where to go: a ring of arrows round the mountain, and then a track with a
+// flag at each end of the stroke.
+import math { tau }
+import ../art/colors { brass, cream, gold, indigo, jade, milk, saffron, vermilion }
+import ../art/paper { Cutout, circle, dots, paint, sheet, strip }
+import ../layout { Track }
+import ../rules/plane { ease, heading, point }
+import ../rules/serpent { waist }
+import ../rules/story { Story }
+import ../rules/tug { to_pixels, to_seconds }
+import ./pen { Pen }
+
+const arrow: Cutout = [sheet(saffron, "M0 11L-8-7L0-2L8-7Z")]
+
+const flag: Cutout = [
+  strip(cream, 3.0, "M0 8V-44"),
+  sheet(gold, "M0-47L34-35L0-21Z"),
+  paint(vermilion, "M3-42L24-35L3-26Z"),
+]
+
+// Marks the end of a stroke at the height of his head, where a pointer is likely to be.
+const thread: Cutout = [paint(gold, dots(1.7, List.filled_by(19, i => (0, -60 - 15 * i))))]
+
+const bead: Cutout = [sheet(cream, circle(0.0, 0.0, 10.0)), paint(jade, circle(0.0, 0.0, 7.5))]
+
+const lamp: Cutout = [
+  sheet(vermilion, "M0 6C6 18 14 22 12 32Q0 46-12 32C-14 22-6 18 0 6Z"),
+  paint(gold, "M0 18Q12 34 0 38Q-12 34 0 18Z"),
+  sheet(brass, "M-26 34Q0 42 26 34Q20 56 0 56Q-20 56-26 34Z"),
+  paint(milk, dots(2.0, [(-12, 45), (0, 48), (12, 45)])),
+]
+
+pub fn draw_way_round(pen: Pen, story: Story, seconds: F64) {
+  // Either way round will do, so the arrows follow the player once he's well on his way.
+  way = if story.winding.turns() > 0.3 { story.winding.twist().sign } else { -1.0 }
+  pen.faded(1.0 - ease(story.tightness(), 0.0, 0.2), () => {
+    for i in 0..36 {
+      angle = tau * F64(i) / 36.0 + way * 0.2 * seconds
+      pen.put(arrow, waist + heading(angle) * 320.0, angle: angle, size: way)
+    }
+  })
+}
+
+pub fn draw_track(pen: Pen, story: Story, track: Track) {
+  if story.act != :churning or story.churn.phase() is not :seeking(_) { return }
+  pen.faded(ease(to_seconds(story.coach.ticks), 0.0, 0.5), () => {
+    pen.at(track.rest, () => draw_stroke(pen, story, track.is_below_head()), size: track.size)
+  })
+}
+
+fn draw_stroke(pen: Pen, story: Story, has_threads: Bool) {
+  (near, far) = (point(0.0, 0.0), point(-F64(story.rhythm().length), 0.0))
+  pen.bar(near, far, indigo, 12.0)
+  for (end, outward) in [(near, 1.0), (far, -1.0)] {
+    if has_threads { pen.put(thread, end) }
+    pen.put(flag, end, stretch: outward)
+  }
+
+  pen.put(bead, point(-to_pixels(story.churn.tug.turn), 0.0))
+  if story.is_lamp_lit() {
+    pen.put(lamp, point(-to_pixels(story.rhythm().draw_at(story.coach.ticks)), 0.0))
+  }
+}

@@ -1,0 +1,51 @@
+import ./playing { seeking }
+import ./rhythm { rhythm }
+import ./treasure { Treasure }
+
+const needed = rhythm(200, 3000)
+
+fn coach_after(played: Rhythm, shake: Int = 0) -> Coach {
+  var coach = Coach(0)
+  for tick in 0..3 * played.period { coach.watch(played.draw_at(tick) + tick % 2 * shake, needed) }
+  coach
+}
+
+expect coach_after(rhythm(205, 2900)).advice == some(Advice.steady)
+expect coach_after(rhythm(120, 3500)).advice == some(Advice.longer)
+expect coach_after(rhythm(250, 3000)).advice == some(Advice.shorter)
+expect coach_after(rhythm(170, 1500)).advice == some(Advice.slower)
+expect coach_after(rhythm(200, 4000)).advice == some(Advice.quicker)
+
+test "a trembling hand makes no extra strokes" {
+  expect coach_after(needed, shake: 10 * pixel).strokes == 3
+}
+
+test "advice is dropped after a rest" {
+  var coach = coach_after(needed)
+  for _ in 0..15 * ticks_per_second { coach.watch(0, needed) }
+  expect coach.advice is none
+}
+
+test "a hand that knows nothing but the advice finds every treasure" {
+  treasure = each(Treasure.all)
+  var length = each(60, 260), milliseconds = each(900, 8000)
+  var churn = seeking(treasure), coach = Coach(0)
+  for _ in 0..50 {
+    played = rhythm(length, milliseconds)
+    for tick in 0..played.period {
+      churn = churn.after_tick(played.draw_at(tick))
+      coach.watch(churn.tug.turn, treasure.rhythm())
+    }
+
+    if churn.raised().has(treasure) { break }
+    match coach.advice else Advice.steady {
+      :longer => length += length / 10
+      :shorter => length -= length / 10
+      :slower => milliseconds += milliseconds / 10
+      :quicker => milliseconds -= milliseconds / 10
+      :steady => continue
+    }
+  }
+
+  expect churn.raised().has(treasure)
+}

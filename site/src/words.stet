@@ -1,0 +1,110 @@
+// What the page says at each point of the story.
+import ./rules/churn { meetings_to_raise }
+import ./rules/coach { Advice }
+import ./rules/story { Story }
+import ./rules/treasure { Treasure }
+import ./rules/tug { ticks_per_second }
+
+pub data Caption { headline: Text, detail: Text }
+
+pub fn caption(story: Story) -> Caption {
+  match story.act {
+    :leading => Caption {
+      headline: if story.winding.turns() < 1.0 {
+        "Lead Vasuki twice around the mountain."
+      } else {
+        "Once more around."
+      },
+      detail: "The great serpent follows your pointer or your finger. Or hold the ← key.",
+    }
+    :tightening(_) => Caption {
+      headline: "His coils close on Mount Mandara.",
+      detail: "The asuras take hold at his neck, and the devas at his tail.",
+    }
+    :churning => churning_caption(story)
+  }
+}
+
+fn churning_caption(story: Story) -> Caption {
+  match story.churn.phase() {
+    :seeking(treasure) => Caption { headline: clue(treasure), detail: hint(story) }
+    :rising(treasure) => Caption { headline: title(treasure), detail: legend(treasure) }
+    :finished => Caption {
+      headline: "The nectar is won, and morning comes.",
+      detail: "Neither side could have raised it alone. Churn on for as long as you like.",
+    }
+  }
+}
+
+fn hint(story: Story) -> Str {
+  (churn, coach) = (story.churn, story.coach)
+  to_go = meetings_to_raise - churn.meetings % meetings_to_raise
+  if to_go < meetings_to_raise and churn.ticks_since_meeting < story.rhythm().period * 5 / 4 {
+    return if to_go == 1 {
+      "They met again. Once more."
+    } else {
+      "The holes met. Keep that rhythm."
+    }
+  }
+
+  advice = coach.advice
+    else return if story.is_lamp_lit() {
+      "Draw him out to the left flag and ease back to the right one, in time with the lamp."
+    } else {
+      "Go from flag to flag, and watch the holes."
+    }
+
+  // Strokes of the right length and pace can only keep missing if they're snatched.
+  is_stuck = min(coach.ticks_of_same_advice(), churn.ticks_since_meeting) > 12 * ticks_per_second
+  if advice == :steady and is_stuck {
+    "More smoothly. Turn at each flag, without resting."
+  } else {
+    say(advice)
+  }
+}
+
+table say(advice: Advice) -> Str {
+  :longer  => "Longer strokes. Go all the way from flag to flag."
+  :shorter => "Shorter strokes. Turn at the flags."
+  :slower  => "More slowly."
+  :quicker => "More quickly."
+  :steady  => "That is the rhythm. Hold it while the sea follows."
+}
+
+table clue(treasure: Treasure) -> Str {
+  :poison   => "Something dark lies near. Brisk strokes will stir it."
+  :moon     => "Something pale lies further out. Slow to an easy swing."
+  :cow      => "Something gentle waits for long, unhurried strokes."
+  :conch    => "Something small lies close in. Make short, quick strokes."
+  :elephant => "Something vast reaches the outer rings. Go long and slow."
+  :tree     => "Something is rooted deep. Pull long and briskly."
+  :nectar   => "One thing remains. Draw as slowly as a deep breath."
+}
+
+table title(treasure: Treasure) -> Str {
+  :poison   => "Halahala, the poison"
+  :moon     => "Chandra, the moon"
+  :cow      => "Kamadhenu, the cow of plenty"
+  :conch    => "Shankha, the conch"
+  :elephant => "Airavata, the white elephant"
+  :tree     => "Parijata, the flowering tree"
+  :nectar   => "Amrita, the nectar of immortality"
+}
+
+table legend(treasure: Treasure) -> Str {
+  :poison   => "It would burn all the worlds. Shiva calmly drinks it, and holds it in his throat."
+  :moon     => "He rises cool and bright, and Shiva wears his crescent."
+  :cow      => "She grants every wish, and goes to live among the sages."
+  :conch    => "Its sound is a blessing, and Vishnu takes it up."
+  :elephant => "He is as bright as a cloud, and will carry Indra, king of the devas."
+  :tree     => "Its blossoms never fade, and their scent fills heaven."
+  :nectar   => "Last of all comes what they churned for."
+}
+
+// The picture, for someone who can't see it.
+pub fn describe(story: Story) -> Text {
+  scene = if story.act == :leading { "Vasuki swims beside" } else { "Vasuki is wound around" }
+  raised = story.churn.raised().map(treasure => title(treasure)).join("; ")
+  "{scene} Mount Mandara, in the sea of milk."
+    + (if raised.is_empty() { "" } else { " Raised: {raised}." })
+}
