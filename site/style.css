@@ -47,7 +47,7 @@ main > footer {
   grid-template-columns: 10rem 1fr 10rem;
   align-items: center;
   gap: 0 1rem;
-  min-height: 88px;
+  height: 5.5rem;
   padding: 0 0.75rem;
 }
 
@@ -91,4 +91,34 @@ main > footer p {
 .detail {
   color: var(--gold);
   font-size: 1.12rem;
+}
+
+@media (width < 1050px) or (height < 520px) {
+  main > footer {
+    grid-template-columns: 7.25rem 1fr 7.25rem;
+    gap: 0 0.5rem;
+    height: 4.5rem;
+    padding: 0;
+  }
+
+  h1,
+  .detail {
+    font-size: 0.92rem;
+  }
+
+  .headline {
+    font-size: 1.08rem;
+  }
+}
+
+@media (width < 640px) {
+  main > footer {
+    grid-template: 6.75rem 3.75rem / 1fr auto;
+    height: auto;
+    padding: 0 0.25rem;
+  }
+
+  .inscription {
+    grid-area: 1 / 1 / 2 / 3;
+  }
 }

@@ -4,8 +4,21 @@ import ./rules/treasure { Treasure }
 import ./stage { Stage }
 import ./words
 
+const draw_key = "ArrowLeft"
+
+// With Alt or Command, the same key is the browser's Back.
+fn press_key(event: KeyEvent) {
+  if event.key != draw_key or event.alt or event.meta { return }
+  event.prevent_default()
+  play.move_hand(:holding_key)
+}
+
 view Page() {
-  <main class="dark">
+  <main
+    class="dark"
+    on.keydown={press_key(event)}
+    on.keyup={if event.key == draw_key { play.release_key() }}
+  >
     <div class="stage"><Stage/></div>
     <footer>
       <hgroup>

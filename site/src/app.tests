@@ -1,5 +1,8 @@
 import test_tabs { BrowserTab, TestColor, css, wait }
-import ./gestures { caption, circle, color_at, is_serpent_at, open_page, point_to, stroke, wind }
+import ./gestures {
+  caption, circle, raise_by_key, wind_by_key, color_at, is_serpent_at, open_page, point_to, stroke,
+  wind,
+}
 
 with test_tabs
 
@@ -60,4 +63,31 @@ test "the flags are a stroke apart, and the bead between them is under the point
   red = TestColor { r: 216, g: 64, b: 44, a: 255 }
   expect color_at(tab, -550.0, -8.0) == red and color_at(tab, -740.0, -8.0) == red
   expect color_at(tab, -650.0, 26.0) == TestColor { r: 47, g: 165, b: 131, a: 255 }
+}
+
+test "the whole story can be played with one key, from the poison to the nectar" {
+  set_time_limit(10m)
+  tab = open_page(width: 800, height: 400)
+  wind_by_key(tab)
+  treasures = [
+    (2s, "Halahala, the poison"),
+    (2800ms, "Chandra, the moon"),
+    (4s, "Kamadhenu, the cow of plenty"),
+    (1200ms, "Shankha, the conch"),
+    (4800ms, "Airavata, the white elephant"),
+    (2400ms, "Parijata, the flowering tree"),
+    (6s, "Amrita, the nectar of immortality"),
+  ]
+  for i, (time, title) in treasures {
+    expect tab.name_of(css(".tally")) == "{i} of 7 raised"
+    expect raise_by_key(tab, time) == title
+    while caption(tab)[0] == title { wait(2s) }
+  }
+
+  expect caption(tab)[0] == "The nectar is won, and morning comes."
+  expect tab.name_of(css(".tally")) == "7 of 7 raised"
+
+  // The cow's red cloth and the elephant's white leg are in the sky, and the gold pot over the sea.
+  expect color_at(tab, -506.0, -430.0).r > 200 and color_at(tab, 276.0, -386.0).b > 230
+  expect color_at(tab, 0.0, 296.0) == TestColor { r: 242, g: 190, b: 69, a: 255 }
 }

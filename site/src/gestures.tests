@@ -63,3 +63,28 @@ pub fn stroke(tab: BrowserTab, length: F64, time: Duration) {
 
 // The headline, and the line below it.
 pub fn caption(tab: BrowserTab) -> List<Text> { tab.texts(css(".inscription p")) }
+
+pub fn wind_by_key(tab: BrowserTab) {
+  tab.key_down("left")
+  wait(5s)
+  tab.key_up("left")
+  wait(3s)
+}
+
+pub fn key_stroke(tab: BrowserTab, time: Duration) {
+  tab.key_down("left")
+  wait(time / 2)
+  tab.key_up("left")
+  wait(time / 2)
+}
+
+// Keeps a rhythm until the headline changes, and gives the new one.
+pub fn raise_by_key(tab: BrowserTab, time: Duration) -> Text {
+  clue = caption(tab)[0]
+  for _ in 0..12 {
+    key_stroke(tab, time)
+    if caption(tab)[0] != clue { break }
+  }
+
+  caption(tab)[0]
+}

@@ -12,6 +12,18 @@ var unplayed_seconds = 0.0
 
 pub fn move_hand(moved: Hand) { @hand = moved }
 
+pub fn release_key() {
+  if @hand == :holding_key { @hand = :released_key }
+}
+
+// A key that's let go in another window is never reported.
+task let_go_when_unfocused {
+  loop {
+    await Window.wait_for(["blur"])
+    @hand = :away
+  }
+}
+
 pub fn advance(seconds: F64) {
   @unplayed_seconds += min(seconds, longest_frame)
   while @unplayed_seconds >= to_seconds(1) {

@@ -10,21 +10,36 @@ import ./words
 // More pixels than this cost a great deal to fill, and hardly show.
 const sharpest = 2.0
 
+// The finger that's leading him, if there is one.
+var finger: Int? = none
+
 pub view Stage() {
   <canvas
     role="img"
     aria-label={words.describe(play.story)}
     on.pointerdown={follow(event)}
     on.pointermove={follow(event)}
-    on.pointerleave={play.move_hand(:away)}
-    on.pointercancel={play.move_hand(:away)}
+    on.pointerleave={leave(event)}
+    on.pointercancel={leave(event)}
     on.mount={await animate(element)}
   ></canvas>
 }
 
 fn follow(event: PointerEvent) {
+  if is_second_finger(event) { return }
+  if event.touch { @finger = event.id }
   play.move_hand(layout.fit(event.width, event.height).hand_at(point(event.x, event.y)))
 }
+
+fn leave(event: PointerEvent) {
+  if is_second_finger(event) { return }
+  @finger = none
+
+  // A mouse that overshoots the left edge is still pulling.
+  if event.x <= 0.0 and not event.touch { follow(event) } else { play.move_hand(:away) }
+}
+
+fn is_second_finger(event: PointerEvent) -> Bool { @finger is some(first) and event.id != first }
 
 fn animate(canvas: HTMLCanvasElement) {
   context = canvas.get_context("2d", alpha: false) else return
