@@ -60,7 +60,8 @@ h1 {
   line-height: 1.2;
 }
 
-main > footer p {
+.tally,
+.inscription p {
   margin: 0;
 }
 
@@ -91,6 +92,38 @@ main > footer p {
 .detail {
   color: var(--gold);
   font-size: 1.12rem;
+}
+
+.controls {
+  display: flex;
+  justify-content: end;
+}
+
+.controls > button {
+  color: var(--gold);
+}
+
+dialog {
+  border: 2px solid var(--gold);
+  background: #171f4d;
+  color: var(--cream);
+}
+
+.tale {
+  width: min(40rem, 100vw - 2rem);
+}
+
+.tale :is(h2, h3) {
+  color: var(--gold);
+  outline: none;
+}
+
+.tale p {
+  color: inherit;
+}
+
+.tale .source {
+  font-style: italic;
 }
 
 @media (width < 1050px) or (height < 520px) {

@@ -1,3 +1,4 @@
+import ./controls { Controls }
 import ./play
 import ./rules/churn { meetings_to_raise }
 import ./rules/treasure { Treasure }
@@ -26,6 +27,7 @@ view Page() {
         <Tally/>
       </hgroup>
       <Inscription/>
+      <Controls/>
     </footer>
   </main>
 }

@@ -10,6 +10,11 @@ pub var story = Story()
 var hand = Hand.away
 var unplayed_seconds = 0.0
 
+pub fn begin_again() {
+  @story = Story()
+  @hand = :away
+}
+
 pub fn move_hand(moved: Hand) { @hand = moved }
 
 pub fn release_key() {

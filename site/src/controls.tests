@@ -1,0 +1,32 @@
+import test_tabs { css, role, wait }
+import ./gestures { caption, open_page, raise_by_key, wind_by_key }
+
+with test_tabs
+
+test "the story can be read, and put away" {
+  set_time_limit(3m)
+  tab = open_page()
+  tab.click("The story")
+  expect tab.has_text(role(:dialog), "Samudra Manthana")
+  tab.click("Back to the sea")
+  expect tab.count(role(:dialog)) == 0
+}
+
+test "beginning again asks first, but only if something would be lost" {
+  set_time_limit(3m)
+  tab = open_page(width: 800, height: 400)
+  start = caption(tab)
+  wind_by_key(tab)
+  tab.click("Begin again")
+  expect caption(tab) == start
+
+  wind_by_key(tab)
+  expect raise_by_key(tab, 2s) == "Halahala, the poison"
+  tab.click("Begin again")
+  tab.click("Keep churning")
+  expect tab.name_of(css(".tally")) == "1 of 7 raised"
+  tab.click("Begin again")
+  tab.click("Return it to the sea")
+  wait(1s)
+  expect caption(tab) == start and tab.name_of(css(".tally")) == "0 of 7 raised"
+}
