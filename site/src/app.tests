@@ -32,6 +32,7 @@ test "the poison lifts out of dark holes in its own color, and turns Shiva's thr
     (TestColor { r: 27, g: 37, b: 89, a: 255 }, TestColor { r: 154, g: 98, b: 163, a: 255 })
   tab = open_page()
   wind(tab)
+  wait(1s)
   expect count_in_sea(tab, indigo) > 3 and count_in_sea(tab, mauve) == 0
   for _ in 0..6 { stroke(tab, 170.0, 1800ms) }
   expect count_in_sea(tab, mauve) > 1
@@ -61,8 +62,8 @@ test "the flags are a stroke apart, and the bead between them is under the point
   point_to(tab, -650.0, -200.0)
   wait(1s)
   red = TestColor { r: 216, g: 64, b: 44, a: 255 }
-  expect color_at(tab, -550.0, -8.0) == red and color_at(tab, -740.0, -8.0) == red
-  expect color_at(tab, -650.0, 26.0) == TestColor { r: 47, g: 165, b: 131, a: 255 }
+  expect color_at(tab, -550.0, 92.0) == red and color_at(tab, -740.0, 92.0) == red
+  expect color_at(tab, -650.0, 126.0) == TestColor { r: 47, g: 165, b: 131, a: 255 }
 }
 
 test "the whole story can be played with one key, from the poison to the nectar" {

@@ -12,10 +12,10 @@ pub data Layout { origin: Point, scale: F64, track: Track }
 // The line that strokes are measured along. They start at `rest`, and go to the left.
 pub data Track { rest: Point, size: F64 }
 
-const track_below_head = Track { rest: point(-560.0, 26.0), size: 1.0 }
+const track_below_head = Track { rest: point(-560.0, 126.0), size: 1.0 }
 
 // On an upright phone that one would be narrower than a thumb, so a larger one lies below the sea.
-const track_below_sea = Track { rest: point(560.0, 850.0), size: 4.4 }
+const track_below_sea = Track { rest: point(560.0, 760.0), size: 4.4 }
 const room_for_track = 620.0
 
 pub fn Track.is_below_head(self) -> Bool { self == track_below_head }

@@ -8,7 +8,7 @@ import ./rules/plane { point }
 import ./words
 
 // More pixels than this cost a great deal to fill, and hardly show.
-const sharpest = 2.0
+const pixel_budget = 3_200_000.0
 
 // The finger that's leading him, if there is one.
 var finger: Int? = none
@@ -62,7 +62,7 @@ fn animate(canvas: HTMLCanvasElement) {
 
 fn draw(canvas: HTMLCanvasElement, context: CanvasRenderingContext2D, seconds: F64) {
   (width, height) = (F64(canvas.client_width), F64(canvas.client_height))
-  density = min(window.device_pixel_ratio, sharpest)
+  density = min(window.device_pixel_ratio, max((pixel_budget / (width * height)).sqrt(), 1.0))
   resize(canvas, (width * density).to_int_clamped(), (height * density).to_int_clamped())
   fitted = layout.fit(width, height)
   pen = Pen(context, fitted.origin * density, fitted.scale * density)

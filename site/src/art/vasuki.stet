@@ -9,7 +9,7 @@ const plate = "M0-16Q-12-17-22-13A13 13 0 0 0-22 13Q-12 17 0 16A16 16 0 0 0 0-16
 pub const links: List<Cutout> = [jade, jade.toward(peacock, 0.6)].map(color => [
   sheet(color, plate),
   ink(lime, 2.0, "M-20-12A12.5 12.5 0 1 0-20 12"),
-  paint(gold, circle(-21.0, 0.0, 3.8)),
+  paint(gold, dots(3.8, [(-20, 0), (0, 0)])),
   paint(cream, dots(1.4, [(-25, -7), (-25, 7)])),
 ])
 

@@ -1,6 +1,6 @@
 // The sky, the far waves, the deep water round the sea of milk, and the two banks.
 import random
-import ../art/colors { hex, indigo, lapis }
+import ../art/colors { Color, hex, indigo }
 import ../art/paper { Cutout, scalloped, sheet }
 import ../art/scenery
 import ../rules/plane { Point, ease, mix, point }
@@ -26,14 +26,21 @@ fn scatter_stars() -> List<Point> {
   found
 }
 
+// The sky's colors, from its edge in to the mountain.
+const night = [0x11163d, 0x141b46, 0x172150, 0x1b285c, 0x20306a, 0x26397a, 0x2d448a, 0x35509c]
+const twilight = [0x1c1450, 0x25175c, 0x301b68, 0x3d2074, 0x4b267f, 0x5a2c88, 0x6b338f, 0x7f3b93]
+const morning = [0x33195c, 0x4e1d63, 0x702163, 0x96265c, 0xc13550, 0xe8663e, 0xfbab45, 0xffe9ac]
+
 // `dawn` goes from 0, at night, to 1.
+fn sky_color(layer: Int, dawn: F64) -> Color {
+  dark = hex(night[layer]).toward(hex(twilight[layer]), ease(dawn, 0.0, 0.45))
+  dark.toward(hex(morning[layer]), ease(dawn, 0.4, 1.0))
+}
+
 pub fn draw_sky(pen: Pen, dawn: F64, seconds: F64) {
-  outer = hex(0x11163d).toward(hex(0x7c1f45), dawn)
-  inner = hex(0x35509c).toward(hex(0xf9a94a), dawn)
-  pen.band(-beyond, 0.0, outer)
+  pen.band(-beyond, 0.0, sky_color(0, dawn))
   for i, disc in sky_discs {
-    color = outer.toward(inner, (F64(i + 1) / F64(sky_discs.size)).pow(1.6))
-    pen.at(point(0.0, -190.0), () => pen.silhouette(disc, color))
+    pen.at(point(0.0, -190.0), () => pen.silhouette(disc, sky_color(i + 1, dawn)))
   }
 
   for i, at in stars {

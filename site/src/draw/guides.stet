@@ -1,7 +1,7 @@
 // What shows the player where to go: a ring of arrows round the mountain, and then a track with a
 // flag at each end of the stroke.
 import math { tau }
-import ../art/colors { brass, cream, gold, indigo, jade, milk, saffron, vermilion }
+import ../art/colors { brass, cream, gold, jade, milk, saffron, vermilion }
 import ../art/paper { Cutout, circle, dots, paint, sheet, strip }
 import ../layout { Track }
 import ../rules/plane { ease, heading, point }
@@ -10,16 +10,16 @@ import ../rules/story { Story }
 import ../rules/tug { to_pixels, to_seconds }
 import ./pen { Pen }
 
-const arrow: Cutout = [sheet(saffron, "M0 11L-8-7L0-2L8-7Z")]
+const arrow: Cutout = [sheet(saffron, "M0 14L-10-9L0-3L10-9Z")]
 
 const flag: Cutout = [
-  strip(cream, 3.0, "M0 8V-44"),
+  strip(brass, 3.5, "M0 8V-44"),
   sheet(gold, "M0-47L34-35L0-21Z"),
   paint(vermilion, "M3-42L24-35L3-26Z"),
 ]
 
 // Marks the end of a stroke at the height of his head, where a pointer is likely to be.
-const thread: Cutout = [paint(gold, dots(1.7, List.filled_by(19, i => (0, -60 - 15 * i))))]
+const thread: Cutout = [paint(gold, dots(1.7, List.filled_by(26, i => (0, -60 - 15 * i))))]
 
 const bead: Cutout = [sheet(cream, circle(0.0, 0.0, 10.0)), paint(jade, circle(0.0, 0.0, 7.5))]
 
@@ -42,7 +42,7 @@ pub fn draw_way_round(pen: Pen, story: Story, seconds: F64) {
 }
 
 pub fn draw_track(pen: Pen, story: Story, track: Track) {
-  if story.act != :churning or story.churn.phase() is not :seeking(_) { return }
+  if story.sought() is none { return }
   pen.faded(ease(to_seconds(story.coach.ticks), 0.0, 0.5), () => {
     pen.at(track.rest, () => draw_stroke(pen, story, track.is_below_head()), size: track.size)
   })
@@ -50,7 +50,7 @@ pub fn draw_track(pen: Pen, story: Story, track: Track) {
 
 fn draw_stroke(pen: Pen, story: Story, has_threads: Bool) {
   (near, far) = (point(0.0, 0.0), point(-F64(story.rhythm().length), 0.0))
-  pen.bar(near, far, indigo, 12.0)
+  pen.bar(near, far, brass, 7.0)
   for (end, outward) in [(near, 1.0), (far, -1.0)] {
     if has_threads { pen.put(thread, end) }
     pen.put(flag, end, stretch: outward)
@@ -58,6 +58,6 @@ fn draw_stroke(pen: Pen, story: Story, has_threads: Bool) {
 
   pen.put(bead, point(-to_pixels(story.churn.tug.turn), 0.0))
   if story.is_lamp_lit() {
-    pen.put(lamp, point(-to_pixels(story.rhythm().draw_at(story.coach.ticks)), 0.0))
+    pen.put(lamp, point(-to_pixels(story.rhythm().draw_at(story.coach.ticks)), 2.0), size: 1.3)
   }
 }

@@ -1,11 +1,12 @@
 // The sea of milk, seen at a slant, and the holes that are cut in its rings.
-import ../art/colors { Color, indigo, madder, milk, saffron }
-import ../art/rings { eddy, rings, swells }
+import ../art/colors { Color, gold, indigo, lapis, milk }
+import ../art/rings { eddy, rings, ripples, swells }
 import ../art/treasures { picture }
-import ../rules/churn { Churn, meetings_to_raise, treasure_after }
+import ../rules/churn { meetings_to_raise }
 import ../rules/coils { Twist }
 import ../rules/holes
 import ../rules/plane { ease, point }
+import ../rules/story { Story }
 import ../rules/treasure { Treasure }
 import ../rules/tug { to_pixels, to_seconds }
 import ./pen { Pen, beyond }
@@ -20,15 +21,17 @@ const pixels_per_radian = 58.0
 const below_horizon = "M{-beyond} 0H{beyond}V{beyond}H{-beyond}Z"
 const middle = point(0.0, 0.0)
 
-pub fn draw(pen: Pen, churn: Churn, twist: Twist) {
+pub fn draw(pen: Pen, story: Story) {
+  (churn, twist) = (story.churn, story.winding.twist())
   angles = churn.sea.turns.map(turn => to_angle(turn, twist))
   offsets = holes.offsets(churn).map(turn => to_angle(turn, twist))
   pen.band(0.0, beyond, indigo)
   pen.within(below_horizon, () => {
+    slanted(pen, 0.0, () => pen.paste(ripples))
     slanted(pen, 0.0, () => pen.paste(swells))
     for ring in reverse 0..rings.size {
       slanted(pen, angles[ring], () => draw_shade(pen, ring), depth: 8.0)
-      slanted(pen, angles[ring], () => draw_ring(pen, ring, churn, offsets[ring] - angles[ring]))
+      slanted(pen, angles[ring], () => draw_ring(pen, ring, story, offsets[ring] - angles[ring]))
     }
 
     slanted(pen, 1.5 * angles[0], () => pen.paste(eddy))
@@ -42,12 +45,12 @@ fn draw_shade(pen: Pen, ring: Int) {
 }
 
 // Each ring has the whole picture cut in it, and the rings above hide all but one strip of that.
-fn draw_ring(pen: Pen, ring: Int, churn: Churn, cut_angle: F64) {
+fn draw_ring(pen: Pen, ring: Int, story: Story, cut_angle: F64) {
   pen.paste(rings[ring].disc)
   pen.paste(rings[ring].piercings)
-  treasure = treasure_after(churn.meetings) else return
+  treasure = story.sought() else return
   pen.within(rings[ring].disc[0].outline, () => {
-    pen.at(middle, () => draw_hole(pen, treasure, hole_color(churn)), angle: cut_angle)
+    pen.at(middle, () => draw_hole(pen, treasure, hole_color(story)), angle: cut_angle)
   })
 }
 
@@ -63,16 +66,10 @@ fn draw_hole(pen: Pen, treasure: Treasure, color: Color) {
   )
 }
 
-// The holes open as the last treasure settles, and glow more warmly after each meeting.
-fn hole_color(churn: Churn) -> Color {
-  if churn.phase() is :rising(last) {
-    return milk.toward(
-      indigo,
-      ease(to_seconds(churn.ticks_since_meeting - last.rising_ticks()), -1.5, 0.0),
-    )
-  }
-
-  [indigo, madder, saffron][churn.meetings % meetings_to_raise]
+// The holes open as the search begins, and brighten after each meeting.
+fn hole_color(story: Story) -> Color {
+  glow = [indigo, lapis, gold][story.churn.meetings % meetings_to_raise]
+  milk.toward(glow, ease(to_seconds(story.coach.ticks), 0.0, 0.8))
 }
 
 // Draws on a turned sheet that lies `depth` below the surface.

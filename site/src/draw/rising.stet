@@ -11,7 +11,7 @@ import ../rules/tug { to_seconds }
 import ./pen { Pen }
 import ./places { Spot, at_rest, in_sea, spot }
 
-const ray: Cutout = [paint(gold, "M-8-134L0-176L8-134Z")]
+const ray: Cutout = [paint(gold, "M-11-134L0-190L11-134Z")]
 
 // Where a treasure is held up to be seen, before it goes to its place.
 const shown = spot(0.0, 268.0, 1.32)

@@ -19,12 +19,11 @@ pub fn draw(pen: Pen, story: Story, track: Track, seconds: F64) {
   backdrop.draw_sky(pen, dawn(story.churn), seconds)
   rising.draw_in_sky(pen, story.churn, seconds)
   backdrop.draw_far_waves(pen, seconds)
-  milk.draw(pen, story.churn, story.winding.twist())
+  milk.draw(pen, story)
   backdrop.draw_lilies(pen, seconds)
   backdrop.draw_banks(pen)
   poison.draw_gloom(pen, story.churn)
   poison.draw_shiva(pen, story.churn)
-  guides.draw_way_round(pen, story, seconds)
   guides.draw_track(pen, story, track)
   draw_churners(pen, story, seconds)
   backdrop.draw_petals(pen, ease(seconds_risen(story.churn, :nectar), 2.0, 5.0), seconds)
@@ -49,6 +48,7 @@ fn draw_churners(pen: Pen, story: Story, seconds: F64) {
   // Until the teams reach for him, he passes in front of their arms too.
   is_held = story.hold() > 0.0
   if not is_held { teams.draw_near_arms(pen, story) }
+  guides.draw_way_round(pen, story, seconds)
   snake.draw(pen, serpent, :behind)
   mountain.draw(pen, mountain_angle(story.churn.tug, story.winding.twist()), seconds)
   snake.draw(pen, serpent, :in_front)

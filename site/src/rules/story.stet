@@ -64,6 +64,10 @@ fn Story.pull(edit self, hand: Hand) {
   }
 }
 
+pub fn Story.sought(self) -> Treasure? {
+  if @act == :churning and @churn.phase() is :seeking(treasure) { treasure } else { none }
+}
+
 // The rhythm of the treasure that's sought next. After the last, any gentle one will do.
 pub fn Story.rhythm(self) -> Rhythm {
   (treasure_after(@churn.meetings) else Treasure.moon).rhythm()
