@@ -3,11 +3,18 @@ import icons { Icon }
 import widgets/dialog
 import widgets/tooltips
 import ./play
+import ./sound
 
 pub view Controls() {
   var is_reading = false
 
   <div class="controls">
+    <IconButton
+      label="Sound"
+      icon={if sound.is_on { icons.volume_2 } else { icons.volume_x }}
+      aria-pressed={sound.is_on}
+      on.click={sound.toggle()}
+    />
     <IconButton label="The story" icon={icons.book_open} on.click={@is_reading = true}/>
     <IconButton label="Begin again" icon={icons.rotate_ccw} on.click={await begin_again()}/>
     if @is_reading { <Tale on.close={@is_reading = false}/> }

@@ -30,3 +30,15 @@ test "beginning again asks first, but only if something would be lost" {
   wait(1s)
   expect caption(tab) == start and tab.name_of(css(".tally")) == "0 of 7 raised"
 }
+
+test "sound is off until it's asked for, and the key still works after the button" {
+  set_time_limit(3m)
+  tab = open_page(width: 800, height: 400)
+  expect tab.attribute("Sound", "aria-pressed") == "false"
+  tab.click("Sound")
+  expect tab.attribute("Sound", "aria-pressed") == "true"
+  wind_by_key(tab)
+  expect raise_by_key(tab, 2s) == "Halahala, the poison"
+  tab.click("Sound")
+  expect tab.attribute("Sound", "aria-pressed") == "false"
+}

@@ -2,6 +2,7 @@
 import ./rules/hand { Hand }
 import ./rules/story { Story }
 import ./rules/tug { to_seconds }
+import ./sound
 
 // A hidden tab gets no frames, and the story waits for it.
 const longest_frame = 0.25
@@ -35,4 +36,6 @@ pub fn advance(seconds: F64) {
     @unplayed_seconds -= to_seconds(1)
     @story.tick(@hand)
   }
+
+  sound.accompany(@story.churn)
 }

@@ -63,7 +63,14 @@ pub const swells: Cutout = List.filled_by(
 )
 
 // Only a tall window reaches these.
-pub const ripples: Cutout = List.filled_by(7, i => ink(indigo.toward(lapis, 0.2), 14.0, scalloped(0.0, 0.0, 1560.0 + 240.0 * F64(i), 48 + 5 * i)))
+pub const ripples: Cutout = List.filled_by(
+  7,
+  i => ink(
+    indigo.toward(lapis, 0.2),
+    14.0,
+    scalloped(0.0, 0.0, 1560.0 + 240.0 * F64(i), 48 + 5 * i),
+  ),
+)
 
 // The eddy that the tortoise swims in.
 pub const eddy: Cutout = [
