@@ -92,3 +92,21 @@ test "the whole story can be played with one key, from the poison to the nectar"
   expect color_at(tab, -506.0, -430.0).r > 200 and color_at(tab, 276.0, -386.0).b > 230
   expect color_at(tab, 0.0, 296.0) == TestColor { r: 242, g: 190, b: 69, a: 255 }
 }
+
+fn crag_colors(tab: BrowserTab) -> List<TestColor> {
+  wait(1200ms)
+  [-90.0, -30.0, 30.0, 90.0].map(x => color_at(tab, x, -250.0))
+}
+
+test "the mountain turns as he's drawn, stops while he's held, and turns back as he's let go" {
+  set_time_limit(3m)
+  tab = open_page()
+  at_first = crag_colors(tab)
+  wind_by_key(tab)
+  expect crag_colors(tab) == at_first
+  point_to(tab, -660.0, -200.0)
+  turned = crag_colors(tab)
+  expect turned != at_first and crag_colors(tab) == turned
+  point_to(tab, 0.0, -200.0)
+  expect crag_colors(tab) == at_first
+}

@@ -29,6 +29,11 @@ pub fn Sea.stirred(self, spin: Int) -> Sea {
     min(@turns[ring], @turns[ring - 1]) <= result.turns[ring] <= max(@turns[ring], @turns[ring - 1])
   }
 
+  // It does move, unless the two are all but level.
+  claim every ring in 1..ring_count {
+    (@turns[ring - 1] - @turns[ring]).abs() < lag or result.turns[ring] != @turns[ring]
+  }
+
   Sea { turns: List.filled_by(ring_count, ring => dragged(@turns[ring], @leader(ring, spin))) }
 }
 
