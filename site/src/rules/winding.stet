@@ -14,7 +14,8 @@ const longest_step = 13.0
 const trail_spacing = 4.0
 const trail_size = link_count * link_length / 4 + 100
 
-pub type Winding { head: Place, direction: F64, trail: List<Place> }
+// The trail starts at his head.
+pub type Winding { direction: F64, trail: List<Place> }
 
 // He begins by swimming across the front of the sea, with his head raised.
 pub fn Winding.new() -> Winding {
@@ -26,7 +27,7 @@ pub fn Winding.new() -> Winding {
     trail.push(place_near(behind, behind.on_stage() + heading(back) * trail_spacing))
   }
 
-  Winding { head: start, direction: -pi / 2.0, trail }
+  Winding { direction: -pi / 2.0, trail }
 }
 
 // The place of a point that's been reached from `previous`. The mountain keeps it from coming any
@@ -40,31 +41,33 @@ fn place_near(previous: Place, at: Point) -> Place {
 
 fn shortest_turn(angle: F64) -> F64 { (angle + pi).floor_mod(tau) - pi }
 
+fn Winding.head(self) -> Place { @trail[0] }
+
 // Swims toward `goal` for one tick.
 pub fn Winding.follow(edit self, goal: Point) {
-  offset = goal - @head.on_stage()
+  offset = goal - @head().on_stage()
   step = min((offset.length() - resting_distance) * 0.08, longest_step)
   if step <= 0.0 { return }
 
   sharpest = step / tightest_turn
   @direction += shortest_turn(angle_of(offset) - @direction).clamp(-sharpest, sharpest)
-  @head = place_near(@head, @head.on_stage() + heading(@direction) * step)
-  if (@head.on_stage() - @trail[0].on_stage()).length() >= trail_spacing {
-    @trail.insert(0, @head)
+  @trail[0] = place_near(@head(), @head().on_stage() + heading(@direction) * step)
+  if (@head().on_stage() - @trail[1].on_stage()).length() >= trail_spacing {
+    @trail.insert(0, @head())
     @trail.truncate(trail_size)
   }
 }
 
-pub fn Winding.serpent(self) -> Serpent { Serpent.along([@head] + @trail) }
+pub fn Winding.serpent(self) -> Serpent { Serpent.along(@trail) }
 
 // How many times his head has gone round the mountain. Going back the other way unwinds him.
-pub fn Winding.turns(self) -> F64 { @head.angle.abs() / tau }
+pub fn Winding.turns(self) -> F64 { @head().angle.abs() / tau }
 
 pub fn Winding.is_wound(self) -> Bool { @turns() >= F64(turns_needed) }
 
 pub fn Winding.twist(self) -> Twist {
-  if @head.angle >= 0.0 { :clockwise } else { :counterclockwise }
+  if @head().angle >= 0.0 { :clockwise } else { :counterclockwise }
 }
 
 // A goal that leads him on round the mountain, for someone who has no pointer.
-pub fn Winding.way_round(self) -> Point { waist + heading(@head.angle - 0.5) * 290.0 }
+pub fn Winding.way_round(self) -> Point { waist + heading(@head().angle - 0.5) * 290.0 }
