@@ -29,7 +29,7 @@ fn scatter_stars() -> List<Point> {
 // The sky's colors, from its edge in to the mountain.
 const night = [0x11163d, 0x141b46, 0x172150, 0x1b285c, 0x20306a, 0x26397a, 0x2d448a, 0x35509c]
 const twilight = [0x1c1450, 0x25175c, 0x301b68, 0x3d2074, 0x4b267f, 0x5a2c88, 0x6b338f, 0x7f3b93]
-const morning = [0x33195c, 0x4e1d63, 0x702163, 0x96265c, 0xc13550, 0xe8663e, 0xfbab45, 0xffe9ac]
+const morning = [0x2b1856, 0x3d1a5f, 0x541e63, 0x702163, 0x92255c, 0xb83152, 0xec7440, 0xffe29a]
 
 // `dawn` goes from 0, at night, to 1.
 fn sky_color(layer: Int, dawn: F64) -> Color {
