@@ -117,6 +117,7 @@ proof fn slack_runs_out(ticks: Int) {
 
   claim slack_after(ticks) <= 2000
 
+  // Twelve halvings are enough, which is where `settling_ticks` comes from.
   slack_halves(12)
   slack_falls(settling_ticks, ticks - settling_ticks, 2000)
 }
