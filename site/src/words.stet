@@ -49,7 +49,7 @@ fn hint(story: Story) -> Str {
 
   advice = coach.advice
     else return if story.is_lamp_lit() {
-      "Draw him out to the left flag and ease back to the right one, in time with the lamp."
+      "Draw him out to the left flag and ease back, in time with the lamp."
     } else {
       "Go from flag to flag, and watch the holes."
     }
