@@ -110,3 +110,17 @@ test "the mountain turns as he's drawn, stops while he's held, and turns back as
   point_to(tab, 0.0, -200.0)
   expect crag_colors(tab) == at_first
 }
+
+// A separate model of the sea has the poison cut with the second ring 0.64 radians on, and the
+// fourth 0.16 back. So at rest, the second's hole is far to the right, and the fourth's a little
+// left.
+test "at rest, each hole lies where its own ring has carried it" {
+  set_time_limit(3m)
+  tab = open_page()
+  wind(tab)
+  wait(1s)
+  second_ring = [(0.0, 167.0), (172.0, 134.0)]
+  fourth_ring = [(-196.0, 223.0), (-148.0, 235.0), (0.0, 250.0), (73.0, 247.0)]
+  expect second_ring.map(((x, y)) => color_at(tab, x, y).r < 60) == [false, true]
+  expect fourth_ring.map(((x, y)) => color_at(tab, x, y).r < 60) == [false, true, true, false]
+}
