@@ -114,7 +114,7 @@ test "the mountain turns as he's drawn, stops while he's held, and turns back as
 // A separate model of the sea has the poison cut with the second ring 0.64 radians on, and the
 // fourth 0.16 back. So at rest, the second's hole is far to the right, and the fourth's a little
 // left.
-test "at rest, each hole lies where its own ring has carried it" {
+test "at rest and in a stroke, each hole lies where its own ring has carried it" {
   set_time_limit(3m)
   tab = open_page()
   wind(tab)
@@ -123,4 +123,10 @@ test "at rest, each hole lies where its own ring has carried it" {
   fourth_ring = [(-196.0, 223.0), (-148.0, 235.0), (0.0, 250.0), (73.0, 247.0)]
   expect second_ring.map(((x, y)) => color_at(tab, x, y).r < 60) == [false, true]
   expect fourth_ring.map(((x, y)) => color_at(tab, x, y).r < 60) == [false, true, true, false]
+
+  // A sudden draw of 100 carries the second ring about 0.63 radians, which brings its hole to the
+  // front.
+  point_to(tab, -660.0, -200.0)
+  wait(400ms)
+  expect second_ring.map(((x, y)) => color_at(tab, x, y).r < 60) == [true, false]
 }
