@@ -1,5 +1,5 @@
 import random
-import ./playing { after_strokes, seeking }
+import ./playing { after_strokes, even_stroke, raises, seeking }
 import ./rhythm { Rhythm }
 
 fn scaled(rhythm: Rhythm, length: Int = 100, period: Int = 100) -> Rhythm {
@@ -14,6 +14,13 @@ test "each treasure rises within six strokes of its rhythm, and not in two" {
   treasure = each(Treasure.all)
   expect is_raised_by(treasure, treasure.rhythm(), 6)
   expect not is_raised_by(treasure, treasure.rhythm(), 2)
+}
+
+test "an even speed raises the cow, the elephant and the nectar" {
+  expect raises(:cow, List.filled(6, even_stroke(220, 4000)))
+  expect raises(:elephant, List.filled(6, even_stroke(250, 4800)))
+  expect raises(:nectar, List.filled(6, even_stroke(250, 6000)))
+  expect raises(:nectar, List.filled(10, even_stroke(238, 6300)))
 }
 
 test "a hand that's up to a tenth out on every stroke is steady enough" {

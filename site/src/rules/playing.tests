@@ -3,10 +3,33 @@ import ./churn { Churn }
 import ./rhythm { Rhythm }
 import ./serpent { Serpent }
 import ./treasure { Treasure }
+import ./tug { pixel }
 
 pub fn after_strokes(take churn: Churn, rhythm: Rhythm, strokes: Int) -> Churn {
   for tick in 0..strokes * rhythm.period { churn = churn.after_tick(rhythm.draw_at(tick)) }
   churn
+}
+
+// One stroke out and back, in pixels and ticks. It shares no code with the rhythms that it tests.
+pub data Stroke { length: F64, ticks: Int }
+
+pub fn even_stroke(length: Int, milliseconds: Int) -> Stroke {
+  Stroke { length: F64(length), ticks: milliseconds * 120 / 1000 }
+}
+
+pub fn Stroke.pixels_at(self, tick: Int) -> F64 {
+  @length * 2.0 * F64(min(tick, @ticks - tick)) / F64(@ticks)
+}
+
+pub fn raises(treasure: Treasure, strokes: [Stroke]) -> Bool {
+  var churn = seeking(treasure)
+  for stroke in strokes {
+    for tick in 0..stroke.ticks {
+      churn = churn.after_tick((stroke.pixels_at(tick) * F64(pixel)).to_int_clamped())
+    }
+  }
+
+  churn.raised().has(treasure)
 }
 
 // A churning in which the search for this treasure has just begun.
