@@ -1,5 +1,5 @@
 import random
-import ./playing { after_strokes, even_stroke, raises, seeking }
+import ./playing { Style, after_strokes, even_stroke, raises, seeking, stroke_for, styles }
 import ./rhythm { Rhythm }
 
 fn scaled(rhythm: Rhythm, length: Int = 100, period: Int = 100) -> Rhythm {
@@ -23,6 +23,30 @@ test "an even speed raises the cow, the elephant and the nectar" {
   expect raises(:nectar, List.filled(10, even_stroke(238, 6300)))
 }
 
+test "any steady hand raises each treasure within six strokes, and not in two" (style: Style) {
+  for treasure in Treasure.all {
+    expect raises(treasure, List.filled(6, stroke_for(treasure, style)))
+    expect not raises(treasure, List.filled(2, stroke_for(treasure, style)))
+  }
+}
+
+test "ten strokes are enough if they're all a twentieth out, in the same way or by turns" {
+  (treasure, style) = (each(Treasure.all), each(styles))
+  odd = stroke_for(treasure, style, length: each(95, 105), time: each(95, 105))
+  even = stroke_for(treasure, style, length: each(95, 105), time: each(95, 105))
+  expect raises(treasure, List.filled_by(10, i => [odd, even][i % 2]))
+}
+
+type Nearly = Int where 95 <= it <= 105
+type Slips = List<(Nearly, Nearly)> where it.size == 10
+
+test "ten strokes are enough if each is up to a twentieth out" (style: Style, slips: Slips) {
+  for treasure in Treasure.all {
+    strokes = slips.map(((length, time)) => stroke_for(treasure, style, length: length, time: time))
+    expect raises(treasure, strokes)
+  }
+}
+
 test "a hand that's up to a tenth out on every stroke is steady enough" {
   treasure = each(Treasure.all)
   var rng = random.new(each(1, 2, 3)), churn = seeking(treasure)
@@ -36,14 +60,15 @@ test "a hand that's up to a tenth out on every stroke is steady enough" {
 
 test "strokes that are half as long, or far too quick or slow, raise nothing" {
   treasure = each(Treasure.all)
-  right = treasure.rhythm()
-  wrong = each(scaled(right, length: 50), scaled(right, period: 30), scaled(right, period: 220))
-  expect not is_raised_by(treasure, wrong, 12)
+  (length, time) = each((50, 100), (100, 30), (100, 220))
+  wrong = stroke_for(treasure, each(styles), length: length, time: time)
+  expect not raises(treasure, List.filled(12, wrong))
 }
 
 test "the rhythm that raised one treasure doesn't raise the next" {
   place = each(1..Treasure.all.size)
-  expect not is_raised_by(Treasure.all[place], Treasure.all[place - 1].rhythm(), 12)
+  previous = stroke_for(Treasure.all[place - 1], each(styles))
+  expect not raises(Treasure.all[place], List.filled(12, previous))
 }
 
 test "a hand that keeps still turns nothing and wins nothing" {

@@ -1,5 +1,7 @@
 // Helpers that the tests of the rules share.
+import math { pi }
 import ./churn { Churn }
+import ./plane { mix }
 import ./rhythm { Rhythm }
 import ./serpent { Serpent }
 import ./treasure { Treasure }
@@ -10,15 +12,48 @@ pub fn after_strokes(take churn: Churn, rhythm: Rhythm, strokes: Int) -> Churn {
   churn
 }
 
+pub type Percent = Int where 0 <= it <= 100
+
+// There are two ways to be between the lamp, which is 0, and an even speed, which is 100. A hand
+// can blend the two all the way, or cruise for part of it and slow into the flags over the rest.
+pub type Style = blending(Percent) | cruising(Percent)
+
+pub const styles: List<Style> =
+  [:blending(0), :blending(50), :blending(100), :cruising(30), :cruising(70)]
+
 // One stroke out and back, in pixels and ticks. It shares no code with the rhythms that it tests.
-pub data Stroke { length: F64, ticks: Int }
+pub data Stroke { length: F64, ticks: Int, style: Style }
 
 pub fn even_stroke(length: Int, milliseconds: Int) -> Stroke {
-  Stroke { length: F64(length), ticks: milliseconds * 120 / 1000 }
+  Stroke { length: F64(length), ticks: milliseconds * 120 / 1000, style: :blending(100) }
+}
+
+// `length` and `time` are percentages of what the treasure asks for.
+pub fn stroke_for(treasure: Treasure, style: Style, length: Int = 100, time: Int = 100) -> Stroke {
+  Stroke {
+    length: F64(treasure.pixels * length) / 100.0,
+    ticks: (treasure.rhythm().period * time + 50) / 100,
+    style,
+  }
 }
 
 pub fn Stroke.pixels_at(self, tick: Int) -> F64 {
-  @length * 2.0 * F64(min(tick, @ticks - tick)) / F64(@ticks)
+  @length * @style.way_out(2.0 * F64(min(tick, @ticks - tick)) / F64(@ticks))
+}
+
+// The share of the way from one flag to the other that's covered in this share of the time.
+fn Style.way_out(self, time: F64) -> F64 {
+  if time > 0.5 { return 1.0 - @way_out(1.0 - time) }
+  match self {
+    :blending(percent) => mix((1.0 - (pi * time).cos()) / 2.0, time, F64(percent) / 100.0)
+    :cruising(percent) => {
+      ramp = F64(100 - percent) / 200.0
+      on_ramp = 2.0 * ramp / pi
+      covered =
+        if time < ramp { on_ramp * (1.0 - (time / on_ramp).cos()) } else { on_ramp + time - ramp }
+      covered / (1.0 + 2.0 * (on_ramp - ramp))
+    }
+  }
 }
 
 pub fn raises(treasure: Treasure, strokes: [Stroke]) -> Bool {
