@@ -1,5 +1,6 @@
 // The churning: the tug turns the mountain, the mountain stirs the sea, and each time that the
 // rings' holes meet, the treasure that they picture comes a step closer to lifting out.
+import ./rhythm { Manner }
 import ./sea { Sea }
 import ./treasure { Treasure }
 import ./tug { Tug, pixel, ticks_per_second }
@@ -15,11 +16,20 @@ pub const settling_ticks = 6000
 
 pub type Phase = seeking(Treasure) | rising(Treasure) | finished
 
+// How the rings lie when their holes make a treasure's picture. The same rhythm leaves them in
+// different places for each manner, and a tolerance wide enough to span both would let wrong
+// rhythms in. A hand that's between the two comes near one or the other.
+pub data Cut { slowing: Sea, even: Sea }
+
+pub fn Cut.distance_from(self, milk: Sea) -> Int {
+  min(milk.distance_to(@slowing), milk.distance_to(@even))
+}
+
 pub type Churn {
   pub readonly tug: Tug,
   pub readonly sea: Sea,
-  // How the rings lie when their holes make a picture of the treasure that's sought.
-  pub readonly cut: Sea,
+  // The cut of the treasure that's sought.
+  pub readonly cut: Cut,
   pub readonly meetings: Int,
   pub readonly ticks_since_meeting: Int,
 }
@@ -57,7 +67,7 @@ fn Churn.rising(self) -> Treasure? {
   if @ticks_since_meeting < treasure.rising_ticks() { treasure } else { none }
 }
 
-pub fn Churn.is_lined_up(self) -> Bool { @sea.distance_to(@cut) <= tolerance }
+pub fn Churn.is_lined_up(self) -> Bool { @cut.distance_from(@sea) <= tolerance }
 
 // The holes stay together for several ticks, and that's only one meeting.
 fn Churn.awaits_meeting(self) -> Bool {
@@ -72,8 +82,10 @@ pub fn Churn.after_tick(self, wanted: Int) -> Churn {
   claim result.sea == @sea.stirred(result.tug.turn - @tug.turn)
 
   // Nothing that's been won is lost, and nothing is won unless the holes line up.
+  claim result.meetings == @meetings or result.meetings == @meetings + 1
   claim result.meetings == @meetings
-    or (result.meetings == @meetings + 1 and result.sea.distance_to(@cut) <= tolerance)
+    or result.sea.distance_to(@cut.slowing) <= tolerance
+    or result.sea.distance_to(@cut.even) <= tolerance
 
   pulled = @tug.pulled(wanted)
   next = Churn {
@@ -100,26 +112,35 @@ fn Churn.after_meeting(self) -> Churn {
 
 // A treasure is cut out of the rings as they lie at the far end of a stroke, once they have settled
 // into its rhythm. That's why keeping the rhythm brings its holes back together.
-pub fn cut_for(treasure: Treasure) -> Sea { rehearse(treasure, ticks_to_cut(treasure)).1 }
+pub fn cut_for(treasure: Treasure) -> Cut {
+  Cut {
+    slowing: rehearse(treasure, :slowing, ticks_to_cut(treasure, :slowing)).1,
+    even: rehearse(treasure, :even, ticks_to_cut(treasure, :even)).1,
+  }
+}
 
-pub fn ticks_to_cut(treasure: Treasure) -> Int {
+pub fn ticks_to_cut(treasure: Treasure, manner: Manner) -> Int {
   claim settling_ticks <= result < 60 * ticks_per_second
 
   period = treasure.rhythm().period
-  settling_ticks.ceil_div(period) * period + period / 2
+  far_end = settling_ticks.ceil_div(period) * period + period / 2
+
+  // Until an even hand turns, the sea can't tell it from the middle of a much slower stroke. So its
+  // cut is made just after the turn.
+  if manner == :even { far_end + period / 30 } else { far_end }
 }
 
 // The tug and the sea after a treasure's rhythm has been kept for a time, starting from rest.
-fn rehearse(treasure: Treasure, ticks: Int) -> (Tug, Sea) {
+fn rehearse(treasure: Treasure, manner: Manner, ticks: Int) -> (Tug, Sea) {
   require ticks >= 0
 
-  claim result == rehearsed(treasure, ticks)
+  claim result == rehearsed(treasure, manner, ticks)
 
   var serpent = Tug(), milk = Sea.still()
   for tick in 0..ticks {
-    invariant (serpent, milk) == rehearsed(treasure, tick)
+    invariant (serpent, milk) == rehearsed(treasure, manner, tick)
 
-    pulled = serpent.pulled(treasure.rhythm().draw_at(tick))
+    pulled = serpent.pulled(treasure.rhythm().draw_at(tick, manner: manner))
     milk = milk.stirred(pulled.turn - serpent.turn)
     serpent = pulled
   }
@@ -128,9 +149,9 @@ fn rehearse(treasure: Treasure, ticks: Int) -> (Tug, Sea) {
 }
 
 // This says the same as `rehearse`, a tick at a time, in a form that a proof can follow.
-pub spec fn rehearsed(treasure: Treasure, ticks: Int) -> (Tug, Sea) {
+pub spec fn rehearsed(treasure: Treasure, manner: Manner, ticks: Int) -> (Tug, Sea) {
   if ticks <= 0 or ticks > Int.max_value() { return (Tug(), Sea.still()) }
-  (serpent, milk) = rehearsed(treasure, ticks - 1)
-  pulled = serpent.pulled(treasure.rhythm().draw_at(ticks - 1))
+  (serpent, milk) = rehearsed(treasure, manner, ticks - 1)
+  pulled = serpent.pulled(treasure.rhythm().draw_at(ticks - 1, manner: manner))
   (pulled, milk.stirred(pulled.turn - serpent.turn))
 }

@@ -18,8 +18,9 @@ pub type Percent = Int where 0 <= it <= 100
 // can blend the two all the way, or cruise for part of it and slow into the flags over the rest.
 pub type Style = blending(Percent) | cruising(Percent)
 
-pub const styles: List<Style> =
-  [:blending(0), :blending(50), :blending(100), :cruising(30), :cruising(70)]
+pub const styles: List<Style> = [
+  :blending(0), :blending(50), :blending(100), :cruising(30), :cruising(70),
+]
 
 // One stroke out and back, in pixels and ticks. It shares no code with the rhythms that it tests.
 pub data Stroke { length: F64, ticks: Int, style: Style }
@@ -49,8 +50,12 @@ fn Style.way_out(self, time: F64) -> F64 {
     :cruising(percent) => {
       ramp = F64(100 - percent) / 200.0
       on_ramp = 2.0 * ramp / pi
-      covered =
-        if time < ramp { on_ramp * (1.0 - (time / on_ramp).cos()) } else { on_ramp + time - ramp }
+      covered = if time < ramp {
+        on_ramp * (1.0 - (time / on_ramp).cos())
+      } else {
+        on_ramp + time - ramp
+      }
+
       covered / (1.0 + 2.0 * (on_ramp - ramp))
     }
   }

@@ -4,12 +4,14 @@
 // Two seas that get the same strokes draw together. One of them is the player's, and the other is
 // the one that the treasure was cut from, so the player's holes have to line up.
 import ./churn { Churn, all_meetings, rehearsed, settling_ticks, ticks_to_cut, treasure_after }
+import ./rhythm { Manner }
 import ./sea { Sea, ring_count, widest_turn }
 import ./treasure { Treasure }
 import ./tug { fastest_draw, fastest_haul, longest_draw, ticks_per_second }
 
-// For each meeting, the hand lets go for a second, and then keeps the treasure's rhythm.
-pub fn raise_everything(start: Churn) -> Churn {
+// For each meeting, the hand lets go for a second, and then keeps the treasure's rhythm, either
+// slowing into each flag or at an even speed.
+pub fn raise_everything(start: Churn, manner: Manner) -> Churn {
   claim every treasure: Treasure { result.raised().has(treasure) }
 
   var churn = copy start
@@ -18,7 +20,7 @@ pub fn raise_everything(start: Churn) -> Churn {
 
     churn = let_go(churn)
     if churn.meetings == meeting and treasure_after(meeting) is some(treasure) {
-      churn = keep_rhythm(churn, treasure)
+      churn = keep_rhythm(churn, treasure, manner)
     }
   }
 
@@ -43,30 +45,30 @@ fn let_go(start: Churn) -> Churn {
 }
 
 // Strokes until the holes meet, which takes less than a minute.
-fn keep_rhythm(start: Churn, treasure: Treasure) -> Churn {
+fn keep_rhythm(start: Churn, treasure: Treasure, manner: Manner) -> Churn {
   proved require start.tug.turn == 0 and treasure_after(start.meetings) == some(treasure)
 
   claim result.meetings == start.meetings + 1
 
   var churn = copy start
-  for tick in 0..ticks_to_cut(treasure) {
+  for tick in 0..ticks_to_cut(treasure, manner) {
     invariant churn.meetings == start.meetings and churn.ticks_since_meeting >= tick
-    invariant churn.tug == rehearsed(treasure, tick).0
-    invariant are_close(churn.sea, rehearsed(treasure, tick).1, slack_after(tick))
+    invariant churn.tug == rehearsed(treasure, manner, tick).0
+    invariant are_close(churn.sea, rehearsed(treasure, manner, tick).1, slack_after(tick))
     invariant tick < settling_ticks or not churn.is_lined_up()
 
-    next = churn.after_tick(treasure.rhythm().draw_at(tick))
+    next = churn.after_tick(treasure.rhythm().draw_at(tick, manner: manner))
     if next.meetings > start.meetings { return next }
     proof seas_draw_together(
       churn.sea,
-      rehearsed(treasure, tick).1,
+      rehearsed(treasure, manner, tick).1,
       next.tug.turn - churn.tug.turn,
       slack_after(tick),
     )
     churn = next
   }
 
-  proof slack_runs_out(ticks_to_cut(treasure))
+  proof slack_runs_out(ticks_to_cut(treasure, manner))
   churn
 }
 
