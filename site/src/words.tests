@@ -1,5 +1,5 @@
 import ./rules/plane { point }
-import ./rules/playing { Stroke, even_stroke, stroke_for }
+import ./rules/playing { Stroke, Style, even_stroke, stroke_for, styles }
 import ./rules/tug { to_pixels }
 
 fn draw(edit story: Story, pixels: F64) { story.tick(:pointing(point(0.0, 0.0), pixels)) }
@@ -81,4 +81,101 @@ test "an even hand that runs on past where he can be drawn is asked for shorter 
   var story = story_at_rest(:nectar)
   said = hints(edit story, even_stroke(380, 6000), 12)
   expect said[1..] == ["Shorter strokes. Turn at the flags."]
+}
+
+// A steady hand's try at a rhythm, in percentages. The flags are at 0 and 100.
+data Attempt { style: Style, near: Near, far: Far, time: Time }
+type Near = Int where -60 <= it <= 30
+type Far = Int where 50 <= it <= 200
+type Time = Int where 20 <= it <= 220
+
+fn Attempt.stroke(self, treasure: Treasure) -> Stroke {
+  Stroke {
+    ..stroke_for(treasure, @style, length: @far - @near, time: @time),
+    from: F64(treasure.pixels * @near) / 100.0,
+  }
+}
+
+// A hand that's within a twentieth has nothing to mend.
+fn Attempt.is_helped_by(self, advice: Advice) -> Bool {
+  match advice {
+    :longer => min(@far, 100) - max(@near, 0) < 95
+    :shorter => @far - @near > 105
+    :slower => @time < 95
+    :quicker => @time > 105
+    :steady => false
+  }
+}
+
+fn expect_true_advice(take story: Story, treasure: Treasure, attempt: Attempt) {
+  var said = List<Text>()
+  for _ in 0..10 {
+    said.append(hints(edit story, attempt.stroke(treasure), 1))
+    expect not said.any(words => words.contains("resting"))
+    if story.churn.raised().has(treasure) { return }
+  }
+
+  expect not said.has(say(:steady))
+  expect Advice.all.any(advice => said.last() == say(advice) and attempt.is_helped_by(advice))
+}
+
+test "a steady hand either raises the treasure or is told a real fault" (attempt: Attempt) {
+  set_time_limit(2m)
+  for treasure in Treasure.all {
+    expect_true_advice(story_at_rest(treasure), treasure, attempt)
+  }
+}
+
+test "the advice is true at the edges of what it calls the rhythm, and past each flag" {
+  set_time_limit(3m)
+  treasure = each(Treasure.all)
+  story = story_at_rest(treasure)
+  for style in styles {
+    for (near, far) in [(0, 92), (0, 93), (0, 108), (0, 109), (-15, 93), (-60, 100), (0, 160)] {
+      for time in [92, 108] {
+        expect_true_advice(story, treasure, Attempt { style, near, far, time })
+      }
+    }
+  }
+}
+
+// Changes by a twentieth in the way that it's told, at whichever end is further from its flag.
+fn Attempt.obey(edit self, words: Str) {
+  if words == say(:slower) { @time += 5 }
+  if words == say(:quicker) { @time -= 5 }
+  if words == say(:longer) {
+    if @near > 100 - @far { @near -= 5 } else { @far += 5 }
+  }
+
+  if words == say(:shorter) {
+    if @near < 100 - @far { @near += 5 } else { @far -= 5 }
+  }
+}
+
+test "a steady hand that does just what the page says is never stuck" (first: Attempt) {
+  set_time_limit(3m)
+  for treasure in Treasure.all {
+    var story = story_at_rest(treasure), attempt = first
+    for _ in 0..70 {
+      attempt.obey(last_hint(edit story, attempt.stroke(treasure)))
+      if story.sought() != treasure { break }
+    }
+
+    expect story.churn.raised().has(treasure)
+  }
+}
+
+fn last_hint(edit story: Story, played: Stroke) -> Text {
+  for tick in 0..played.ticks { draw(edit story, played.pixels_at(tick)) }
+  caption(story).detail
+}
+
+test "a lopsided hand that never rests isn't told to stop resting" {
+  var story = story_at_rest(:nectar)
+  for _ in 0..5 {
+    for tick in 0..120 { draw(edit story, 250.0 * F64(tick) / 120.0) }
+    for tick in 0..600 { draw(edit story, 250.0 * F64(600 - tick) / 600.0) }
+  }
+
+  expect caption(story).detail == "More evenly. Keep one speed, out and back."
 }

@@ -23,7 +23,7 @@ pub const styles: List<Style> = [
 ]
 
 // One stroke out and back, in pixels and ticks. It shares no code with the rhythms that it tests.
-pub data Stroke { length: F64, ticks: Int, style: Style }
+pub data Stroke { length: F64, ticks: Int, style: Style, from: F64 = 0.0 }
 
 pub fn even_stroke(length: Int, milliseconds: Int) -> Stroke {
   Stroke { length: F64(length), ticks: milliseconds * 120 / 1000, style: :blending(100) }
@@ -39,7 +39,7 @@ pub fn stroke_for(treasure: Treasure, style: Style, length: Int = 100, time: Int
 }
 
 pub fn Stroke.pixels_at(self, tick: Int) -> F64 {
-  @length * @style.way_out(2.0 * F64(min(tick, @ticks - tick)) / F64(@ticks))
+  @from + @length * @style.way_out(2.0 * F64(min(tick, @ticks - tick)) / F64(@ticks))
 }
 
 // The share of the way from one flag to the other that's covered in this share of the time.
