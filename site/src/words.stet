@@ -54,12 +54,13 @@ fn hint(story: Story) -> Str {
       "Go from flag to flag, and watch the holes."
     }
 
-  // Strokes of the right length and pace can only keep missing if they're snatched.
+  // Strokes of the right length and pace can only keep missing if they're snatched or lopsided.
   is_stuck = min(coach.ticks_of_same_advice(), churn.ticks_since_meeting) > 12 * ticks_per_second
-  if advice == :steady and is_stuck {
+  if advice != :steady or not is_stuck { return say(advice) }
+  if coach.has_rested(story.rhythm()) {
     "More smoothly. Turn at each flag, without resting."
   } else {
-    say(advice)
+    "More evenly. Keep one speed, out and back."
   }
 }
 

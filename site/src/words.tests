@@ -116,7 +116,10 @@ fn expect_true_advice(take story: Story, treasure: Treasure, attempt: Attempt) {
   }
 
   expect not said.has(say(:steady))
-  expect Advice.all.any(advice => said.last() == say(advice) and attempt.is_helped_by(advice))
+
+  // A stray meeting of the holes is reported too, and may be the last thing said.
+  advised = said.filter_map(words => Advice.all.first_where(advice => say(advice) == words))
+  expect advised.last() is some(advice) and attempt.is_helped_by(advice)
 }
 
 test "a steady hand either raises the treasure or is told a real fault" (attempt: Attempt) {
@@ -130,13 +133,21 @@ test "the advice is true at the edges of what it calls the rhythm, and past each
   set_time_limit(3m)
   treasure = each(Treasure.all)
   story = story_at_rest(treasure)
+  ends = [92, 93, 94, 95, 106, 107, 108, 109].map(far => (0, far))
+    + [(-11, 95), (-15, 93), (-60, 100), (0, 160)]
   for style in styles {
-    for (near, far) in [(0, 92), (0, 93), (0, 108), (0, 109), (-15, 93), (-60, 100), (0, 160)] {
-      for time in [92, 108] {
+    for (near, far) in ends {
+      for time in [92, 94, 106, 107, 108] {
         expect_true_advice(story, treasure, Attempt { style, near, far, time })
       }
     }
   }
+}
+
+test "strokes that are just too long and slow to raise a treasure aren't called its rhythm" {
+  treasure = each(Treasure.all)
+  attempt = Attempt { style: :blending(0), near: 11, far: 120, time: 109 }
+  expect_true_advice(story_at_rest(treasure), treasure, attempt)
 }
 
 // Changes by a twentieth in the way that it's told, at whichever end is further from its flag.

@@ -1,4 +1,4 @@
-import ./playing { seeking }
+import ./playing { seeking, stroke_for, styles }
 import ./rhythm { rhythm }
 import ./treasure { Treasure }
 
@@ -6,7 +6,11 @@ const needed = rhythm(200, 3000)
 
 fn coach_after(played: Rhythm, shake: Int = 0) -> Coach {
   var coach = Coach(0)
-  for tick in 0..3 * played.period { coach.watch(played.draw_at(tick) + tick % 2 * shake, needed) }
+  for tick in 0..3 * played.period {
+    draw = played.draw_at(tick) + tick % 2 * shake
+    coach.watch(draw, draw, needed)
+  }
+
   coach
 }
 
@@ -22,8 +26,22 @@ test "a trembling hand makes no extra strokes" {
 
 test "advice is dropped after a rest" {
   var coach = coach_after(needed)
-  for _ in 0..15 * ticks_per_second { coach.watch(0, needed) }
+  for _ in 0..15 * ticks_per_second { coach.watch(0, 0, needed) }
   expect coach.advice is none
+}
+
+test "slowing into a flag isn't a rest, but stopping there is" {
+  treasure = each(Treasure.all)
+  played = stroke_for(treasure, each(styles), length: 92, time: 108)
+  var coach = Coach(0)
+  for tick in 0..3 * played.ticks {
+    draw = (played.pixels_at(tick % played.ticks) * F64(pixel)).to_int_clamped()
+    coach.watch(draw, draw, treasure.rhythm())
+  }
+
+  expect not coach.has_rested(treasure.rhythm())
+  for _ in 0..played.ticks / 6 { coach.watch(0, 0, treasure.rhythm()) }
+  expect coach.has_rested(treasure.rhythm())
 }
 
 test "a hand that knows nothing but the advice finds every treasure" {
@@ -34,7 +52,7 @@ test "a hand that knows nothing but the advice finds every treasure" {
     played = rhythm(length, milliseconds)
     for tick in 0..played.period {
       churn = churn.after_tick(played.draw_at(tick))
-      coach.watch(churn.tug.turn, treasure.rhythm())
+      coach.watch(churn.tug.turn, played.draw_at(tick), treasure.rhythm())
     }
 
     if churn.raised().has(treasure) { break }

@@ -55,10 +55,11 @@ fn Story.lead(edit self, hand: Hand) {
 fn Story.pull(edit self, hand: Hand) {
   proved require @act == :churning
 
-  @churn = @churn.after_tick(hand.wanted_draw(@churn.tug, @rhythm()))
+  wanted = hand.wanted_draw(@churn.tug, @rhythm())
+  @churn = @churn.after_tick(wanted)
   @rear = mix(@rear, hand.wanted_rear(), 0.05)
   if @churn.phase() is :seeking(_) {
-    @coach.watch(@churn.tug.turn, @rhythm())
+    @coach.watch(@churn.tug.turn, wanted, @rhythm())
   } else {
     @coach = Coach(@churn.tug.turn)
   }
