@@ -1,7 +1,7 @@
 import test_tabs { BrowserTab, TestColor, css, wait }
 import ./gestures {
   caption, circle, raise_by_key, wind_by_key, color_at, is_serpent_at, open_page, point_to, stroke,
-  wind,
+  even_stroke, wind,
 }
 
 with test_tabs
@@ -91,6 +91,20 @@ test "the whole story can be played with one key, from the poison to the nectar"
   // The cow's red cloth and the elephant's white leg are in the sky, and the gold pot over the sea.
   expect color_at(tab, -506.0, -430.0).r > 200 and color_at(tab, 276.0, -386.0).b > 230
   expect color_at(tab, 0.0, 296.0) == TestColor { r: 242, g: 190, b: 69, a: 255 }
+}
+
+test "a pointer that keeps an even speed raises the cow" {
+  set_time_limit(5m)
+  tab = open_page(width: 800, height: 400)
+  wind_by_key(tab)
+  for time in [2s, 2800ms] {
+    title = raise_by_key(tab, time)
+    while caption(tab)[0] == title { wait(2s) }
+  }
+
+  for _ in 0..5 { even_stroke(tab, 220.0, 4s) }
+  expect caption(tab)[0] == "Kamadhenu, the cow of plenty"
+  expect tab.name_of(css(".tally")) == "3 of 7 raised"
 }
 
 fn crag_colors(tab: BrowserTab) -> List<TestColor> {

@@ -61,6 +61,14 @@ pub fn stroke(tab: BrowserTab, length: F64, time: Duration) {
   }
 }
 
+pub fn even_stroke(tab: BrowserTab, length: F64, time: Duration) {
+  frames = time.ms() / 200
+  for frame in 1..=frames {
+    point_to(tab, -560.0 - length * 2.0 * F64(min(frame, frames - frame)) / F64(frames), -200.0)
+    wait(200ms)
+  }
+}
+
 // The headline, and the line below it.
 pub fn caption(tab: BrowserTab) -> List<Text> { tab.texts(css(".inscription p")) }
 
