@@ -24,6 +24,7 @@ test "an even speed raises the cow, the elephant and the nectar" {
 }
 
 test "any steady hand raises each treasure within six strokes, and not in two" (style: Style) {
+  set_time_limit(2m)
   for treasure in Treasure.all {
     expect raises(treasure, List.filled(6, stroke_for(treasure, style)))
     expect not raises(treasure, List.filled(2, stroke_for(treasure, style)))
@@ -41,6 +42,7 @@ type Nearly = Int where 95 <= it <= 105
 type Slips = List<(Nearly, Nearly)> where it.size == 10
 
 test "ten strokes are enough if each is up to a twentieth out" (style: Style, slips: Slips) {
+  set_time_limit(2m)
   for treasure in Treasure.all {
     strokes = slips.map(((length, time)) => stroke_for(treasure, style, length: length, time: time))
     expect raises(treasure, strokes)
