@@ -93,3 +93,16 @@ pub fn is_whole(serpent: Serpent) -> Bool {
     List.filled_by(joints.size - 1, i => (joints[i + 1].position - joints[i].position).length())
   links.size == 127 and links.all(length => (length - 20.0).abs() < 0.000001)
 }
+
+// A joint that crosses this much of the stage in one tick, which is two links, has jumped.
+pub const jump = 40.0
+
+// How far across the stage any joint has gone between two poses.
+pub fn furthest_move(before: Serpent, after: Serpent) -> F64 {
+  var furthest = 0.0
+  for i, joint in after.joints {
+    furthest = max(furthest, (joint.on_stage() - before.joints[i].on_stage()).length())
+  }
+
+  furthest
+}

@@ -11,6 +11,9 @@ const resting_distance = 56.0
 const tightest_turn = 40.0
 const longest_step = 13.0
 
+// Any slower, and he could seem to have stopped for seconds while he still had a turn to make.
+const shortest_step = 0.4
+
 const trail_spacing = 4.0
 const trail_size = link_count * link_length / 4 + 100
 
@@ -43,19 +46,40 @@ fn shortest_turn(angle: F64) -> F64 { (angle + pi).floor_mod(tau) - pi }
 
 fn Winding.head(self) -> Place { @trail[0] }
 
-// Swims toward `goal` for one tick.
+// Swims toward `goal` for one tick. A goal that's on the mountain counts as one at its edge.
 pub fn Winding.follow(edit self, goal: Point) {
-  offset = goal - @head().on_stage()
-  step = min((offset.length() - resting_distance) * 0.08, longest_step)
-  if step <= 0.0 { return }
+  offset = place_near(@head(), goal).on_stage() - @head().on_stage()
+  if offset.length() <= resting_distance { return }
 
+  step = ((offset.length() - resting_distance) * 0.08).clamp(shortest_step, longest_step)
   sharpest = step / tightest_turn
-  @direction += shortest_turn(angle_of(offset) - @direction).clamp(-sharpest, sharpest)
+  @direction += @turn_toward(angle_of(offset)).clamp(-sharpest, sharpest)
   @trail[0] = place_near(@head(), @head().on_stage() + heading(@direction) * step)
+  if @clearance() < 1.0 { @swerve() }
   if (@head().on_stage() - @trail[1].on_stage()).length() >= trail_spacing {
     @trail.insert(0, @head())
     @trail.truncate(trail_size)
   }
+}
+
+// A direction's angle from the one that leads straight away from the mountain.
+fn Winding.bearing(self, direction: F64) -> F64 { shortest_turn(direction - @head().angle) }
+
+// How far his head is from the rock, where 1 is just the room that he needs to turn.
+fn Winding.clearance(self) -> F64 { (@head().radius - coil_radius) / tightest_turn }
+
+// He curves in to lie along the rock. If he ran into it, he could slide to and fro there and fold
+// his trail, and links can't go round a fold or a sharp corner without jumping.
+fn Winding.swerve(edit self) {
+  steepest = pi / 2.0 + (1.0 - @clearance()).acos()
+  @direction = @head().angle + @bearing(@direction).clamp(-steepest, steepest)
+}
+
+// He turns the shorter way, unless he's leaving the rock, where there's only room to turn outward.
+fn Winding.turn_toward(self, direction: F64) -> F64 {
+  is_leaving_rock = @clearance() < 1.0 and @bearing(@direction).cos() > -0.01
+  if is_leaving_rock { return @bearing(direction) - @bearing(@direction) }
+  shortest_turn(direction - @direction)
 }
 
 pub fn Winding.serpent(self) -> Serpent { Serpent.along(@trail) }
