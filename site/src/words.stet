@@ -17,7 +17,7 @@ pub fn caption(story: Story) -> Caption {
       },
       detail: "The great serpent follows your pointer or your finger. Or hold the ← key.",
     }
-    :tightening(_) => Caption {
+    :tightening(_, _) => Caption {
       headline: "His coils close on Mount Mandara.",
       detail: "The asuras take hold at his neck, and the devas at his tail.",
     }

@@ -9,6 +9,11 @@ pub fn heading(angle: F64) -> Point { point(angle.cos(), angle.sin()) }
 
 pub fn angle_of(offset: Point) -> F64 { offset.y.atan2(offset.x) }
 
+// Goes straight from one point toward another, but no further than `reach`.
+pub fn step_toward(from: Point, to: Point, reach: F64) -> Point {
+  from + (to - from).normalize_or_zero() * min((to - from).length(), reach)
+}
+
 pub fn mix(from: F64, to: F64, share: F64) -> F64 { from + (to - from) * share }
 
 // Climbs smoothly from 0 to 1 as `value` goes from `start` to `end`.

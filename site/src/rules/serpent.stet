@@ -1,7 +1,7 @@
-// Vasuki's body is a chain of equal links. Every pose is made by laying those links along a path,
+// Vasuki's body is a chain of equal links. Every pose is made by laying those links end to end,
 // so no pose can make him longer or shorter.
 import vectors { Vec3, vec3 }
-import ./plane { Point, angle_of, heading, point }
+import ./plane { Point, angle_of, heading, point, step_toward }
 import ./tug { pixel, serpent_length }
 
 pub const link_length = 20
@@ -82,6 +82,29 @@ pub fn Serpent.blended(self, other: Serpent, share: F64) -> Serpent {
 }
 
 fn between(from: Place, to: Place, share: F64) -> Place { from + (to - from) * share }
+
+// Moves toward another pose, with no joint going further across the stage than `reach`.
+pub fn Serpent.moved_toward(self, goal: Serpent, reach: F64) -> Serpent {
+  link = F64(link_length)
+  var position = Vec3.of(step_toward(@head(), goal.head(), reach), goal.joints[0].position.z)
+  var joints: List<Joint> = [Joint { ..goal.joints[0], position }]
+  for i in 1..=link_count {
+    (was, wanted, pin) = (@joints[i].on_stage(), goal.joints[i], position.xy())
+
+    // Its link drags it no further than the joint before it moved, and it spends what's left.
+    dragged = step_toward(pin, was, link)
+    spare = max(reach - (dragged - was).length(), 0.0)
+    spot = step_toward(dragged, step_toward(pin, wanted.on_stage(), link), spare)
+
+    // A link whose ends are too near on the stage stands out from the page.
+    depth = max(link * link - (spot - pin).length_squared(), 0.0).sqrt()
+    position =
+      Vec3.of(spot, position.z + (if wanted.position.z < position.z { -depth } else { depth }))
+    joints.push(Joint { ..wanted, position })
+  }
+
+  Serpent { joints }
+}
 
 pub fn Serpent.head(self) -> Point { @joints[0].on_stage() }
 

@@ -12,9 +12,13 @@ import ./tug { ticks_per_second }
 import ./winding { Winding }
 
 const tightening_ticks = 3 * ticks_per_second
+
+// The most that a joint moves in a tick while the coils tighten, in pixels.
+const fastest_tightening = 36.0
+
 const unaided_strokes = 5
 
-pub type Act = leading | tightening(ticks: Int) | churning
+pub type Act = leading | tightening(ticks: Int, pose: Serpent) | churning
 
 pub type Story {
   pub readonly act: Act,
@@ -34,8 +38,10 @@ pub fn Story.new() -> Story {
 pub fn Story.tick(edit self, hand: Hand) {
   match @act {
     :leading => @lead(hand)
-    :tightening(ticks) if ticks < tightening_ticks => @act = :tightening(ticks + 1)
-    :tightening(_) => @act = :churning
+    :tightening(ticks, pose) if ticks < tightening_ticks => {
+      @act = :tightening(ticks + 1, @tightened(pose, ticks + 1))
+    }
+    :tightening(_, _) => @act = :churning
     :churning => @pull(hand)
   }
 }
@@ -49,7 +55,13 @@ fn Story.lead(edit self, hand: Hand) {
     :away | :released_key => return
   }
 
-  if @winding.is_wound() { @act = :tightening(0) }
+  if @winding.is_wound() { @act = :tightening(0, @winding.serpent()) }
+}
+
+// As a loop in his trail closes, the blended pose can leap. So he follows it at a limited speed.
+fn Story.tightened(self, pose: Serpent, ticks: Int) -> Serpent {
+  share = ease(F64(ticks) / F64(tightening_ticks), 0.0, 0.75)
+  pose.moved_toward(@winding.serpent().blended(@wound_pose(), share), fastest_tightening)
 }
 
 fn Story.pull(edit self, hand: Hand) {
@@ -83,7 +95,7 @@ pub fn Story.is_lamp_lit(self) -> Bool {
 pub fn Story.tightness(self) -> F64 {
   match @act {
     :leading => 0.0
-    :tightening(ticks) => F64(ticks) / F64(tightening_ticks)
+    :tightening(ticks, _) => F64(ticks) / F64(tightening_ticks)
     :churning => 1.0
   }
 }
@@ -92,8 +104,11 @@ pub fn Story.tightness(self) -> F64 {
 pub fn Story.hold(self) -> F64 { ease(@tightness(), 0.65, 1.0) }
 
 pub fn Story.serpent(self) -> Serpent {
-  if @act == :leading { return @winding.serpent() }
-  wound = coiled(@churn.tug, @winding.twist(), @rear)
-  if @act == :churning { return wound }
-  @winding.serpent().blended(wound, ease(@tightness(), 0.0, 0.75))
+  match @act {
+    :leading => @winding.serpent()
+    :tightening(_, pose) => pose
+    :churning => @wound_pose()
+  }
 }
+
+fn Story.wound_pose(self) -> Serpent { coiled(@churn.tug, @winding.twist(), @rear) }

@@ -1,5 +1,7 @@
-import ./plane { point }
-import ./playing { is_whole }
+import math { tau }
+import ./plane { heading, point }
+import ./playing { furthest_move, is_whole, jump }
+import ./serpent { waist }
 import ./tug { pixel }
 
 fn Story.play(edit self, hand: Hand, ticks: Int) {
@@ -12,18 +14,62 @@ fn ready_to_churn() -> Story {
   story
 }
 
-test "he keeps his length, and never jumps, from the first tick until he's wound" {
-  var story = Story(), before = story.serpent()
-  while story.act != :churning {
-    story.tick(:holding_key)
-    now = story.serpent()
-    expect is_whole(now)
-    for i, joint in now.joints {
-      expect (joint.on_stage() - before.joints[i].on_stage()).length() < 40.0
+// Plays until the churning begins, and checks his pose after every tick.
+fn wind_smoothly(hand_at: fn(Int) -> Hand) -> Story {
+  var story = Story(), pose = story.serpent()
+  for tick in 0..120 * ticks_per_second {
+    story.tick(hand_at(tick))
+    before = replace(edit pose, story.serpent())
+    expect is_whole(pose) and furthest_move(before, pose) < jump
+    if story.act == :churning {
+      // He has settled by the time that the teams take hold.
+      expect furthest_move(before, pose) < 1.0
+      return story
     }
-
-    before = now
   }
+
+  panic("he was never wound")
+}
+
+fn pointing_round(twist: Twist, turns: F64, radius: F64) -> Hand {
+  :pointing(waist + heading(twist.sign * tau * turns) * radius, 0.0)
+}
+
+test "he keeps his length, and never jumps, from the first tick until he's wound" {
+  _ = wind_smoothly(_ => :holding_key)
+}
+
+test "nor does he jump for a pointer's circles, either way round and at any size or pace" {
+  set_time_limit(2m)
+  (twist, radius) = (each(Twist.all), each(60.0, 140.0, 300.0, 900.0, 1600.0))
+  ticks = each(120.0, 240.0, 900.0)
+  story = wind_smoothly(tick => pointing_round(twist, F64(tick) / ticks, radius))
+  expect story.winding.twist() == twist
+}
+
+// The pointer darts on round the mountain by some hundredths of a turn, or a little way back.
+data Dart { onward: Onward, radius: Radius, ticks: Pause }
+type Onward = Int where -15 <= it <= 45
+type Radius = Int where 0 <= it <= 1600
+type Pause = Int where 1 <= it <= 90
+type Darts = List<Dart> where it.size <= 24
+
+// After its darts, the pointer goes on in circles until he's wound.
+fn wind_by_darts(twist: Twist, darts: [Dart]) {
+  var hands = List<Hand>(), turns = 0.0
+  for dart in darts {
+    turns += F64(dart.onward) / 100.0
+    hands.grow_by(dart.ticks, pointing_round(twist, turns, F64(dart.radius)))
+  }
+
+  _ = wind_smoothly(tick => {
+    hands.get(tick) else pointing_round(twist, turns + F64(tick - hands.size) / 240.0, 300.0)
+  })
+}
+
+test "nor does he jump for a pointer that darts about" (twist: Twist, darts: Darts) {
+  set_time_limit(2m)
+  wind_by_darts(twist, darts)
 }
 
 test "drawing him out turns the mountain, and when the hand leaves the gods haul him back" {
