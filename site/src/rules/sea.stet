@@ -24,7 +24,17 @@ pub fn Sea.stirred(self, spin: Int) -> Sea {
 
   claim never panics
 
-  // A ring only ever moves toward its inner neighbor, and never overtakes it.
+  // The innermost ring goes as far as the mountain does, and slips back by a share of its own turn,
+  // to within one unit.
+  claim (result.turns[0] - (@turns[0] + spin - @turns[0] / lag)).abs() <= 1
+
+  // So it only gets further from rest while the mountain turns that way, and never outruns it.
+  claim min(@turns[0], 0) + min(spin, 0) <= result.turns[0] <= max(@turns[0], 0) + max(spin, 0)
+
+  // The sea never starts to move by itself.
+  claim if self == Sea.still() { (result == self) == (spin == 0) }
+
+  // Any other ring only ever moves toward its inner neighbor, and never overtakes it.
   claim every ring in 1..ring_count {
     min(@turns[ring], @turns[ring - 1]) <= result.turns[ring] <= max(@turns[ring], @turns[ring - 1])
   }
@@ -35,6 +45,22 @@ pub fn Sea.stirred(self, spin: Int) -> Sea {
   }
 
   Sea { turns: List.filled_by(ring_count, ring => dragged(@turns[ring], @leader(ring, spin))) }
+}
+
+// Nothing but the mountain moves the innermost ring, whatever the others are doing.
+pub proof fn innermost_feels_only_the_mountain(a: Sea, b: Sea, spin: Int) {
+  require -fastest_draw <= spin <= fastest_draw and a.turns[0] == b.turns[0]
+
+  claim a.stirred(spin).turns[0] == b.stirred(spin).turns[0]
+}
+
+// Nothing but its inner neighbor moves any other ring, whatever the mountain is doing.
+pub proof fn ring_feels_only_its_neighbor(a: Sea, b: Sea, a_spin: Int, b_spin: Int, ring: Int) {
+  require -fastest_draw <= a_spin <= fastest_draw and -fastest_draw <= b_spin <= fastest_draw
+  require 1 <= ring < ring_count
+  require a.turns[ring] == b.turns[ring] and a.turns[ring - 1] == b.turns[ring - 1]
+
+  claim a.stirred(a_spin).turns[ring] == b.stirred(b_spin).turns[ring]
 }
 
 // Where a ring is being dragged to.
