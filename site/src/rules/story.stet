@@ -6,6 +6,7 @@ import ./coils { Twist, coiled }
 import ./hand { Hand, resting_rear }
 import ./plane { ease, mix }
 import ./rhythm { Rhythm }
+import ./sea { Sea }
 import ./serpent { Serpent }
 import ./treasure { Treasure }
 import ./tug { ticks_per_second }
@@ -30,12 +31,35 @@ pub type Story {
 }
   // The mountain doesn't turn, and nothing rises, until the coils have gripped it.
   claim @act == :churning or (@churn.tug.turn == 0 and @churn.meetings == 0)
+  claim @act == :churning or @churn.sea == Sea.still()
+  claim if @act is :tightening(ticks, _) { 0 <= ticks <= tightening_ticks }
+  // The coils grip it only once he's been led round it.
+  claim @act == :leading or @winding.is_wound()
 
 pub fn Story.new() -> Story {
+  claim result.act == :leading
+
   Story { act: :leading, winding: Winding(), churn: Churn(), coach: Coach(0), rear: resting_rear }
 }
 
 pub fn Story.tick(edit self, hand: Hand) {
+  // The churning gets the hand on every tick once it has begun, and nothing else ever changes it.
+  claim if old @act == :churning {
+    @act == :churning
+      and @churn == (old @churn).after_tick(hand.wanted_draw(old @churn.tug, old @rhythm()))
+  } else {
+    @churn == old @churn
+  }
+
+  // Nothing that's been won is lost.
+  claim old @churn.meetings <= @churn.meetings <= old @churn.meetings + 1
+
+  // A wound serpent is never left swimming, and then the churning comes whatever the hand does.
+  claim (@act == :leading) == not @winding.is_wound()
+  claim if old @act != :leading {
+    identical(@winding, old @winding) and @ticks_to_wait() == max(old @ticks_to_wait() - 1, 0)
+  }
+
   match @act {
     :leading => @lead(hand)
     :tightening(ticks, pose) if ticks < tightening_ticks => {
@@ -46,13 +70,18 @@ pub fn Story.tick(edit self, hand: Hand) {
   }
 }
 
+// How long a wound serpent still has to wait for the churning.
+pub spec fn Story.ticks_to_wait(self) -> Int {
+  if @act is :tightening(ticks, _) { tightening_ticks + 1 - ticks } else { 0 }
+}
+
 fn Story.lead(edit self, hand: Hand) {
   proved require @act == :leading
 
   match hand {
     :pointing(at, _) => @winding.follow(at)
     :holding_key => @winding.follow(@winding.way_round())
-    :away | :released_key => return
+    :away | :released_key => {}
   }
 
   if @winding.is_wound() { @act = :tightening(0, @winding.serpent()) }

@@ -19,6 +19,7 @@ const trail_size = link_count * link_length / 4 + 100
 
 // The trail starts at his head.
 pub type Winding { direction: F64, trail: List<Place> }
+  claim @trail.size == trail_size
 
 // He begins by swimming across the front of the sea, with his head raised.
 pub fn Winding.new() -> Winding {
@@ -87,7 +88,11 @@ pub fn Winding.serpent(self) -> Serpent { Serpent.along(@trail) }
 // How many times his head has gone round the mountain. Going back the other way unwinds him.
 pub fn Winding.turns(self) -> F64 { @head().angle.abs() / tau }
 
-pub fn Winding.is_wound(self) -> Bool { @turns() >= F64(turns_needed) }
+pub fn Winding.is_wound(self) -> Bool {
+  claim never panics
+
+  @turns() >= F64(turns_needed)
+}
 
 pub fn Winding.twist(self) -> Twist {
   if @head().angle >= 0.0 { :clockwise } else { :counterclockwise }
