@@ -120,7 +120,7 @@ pub fn cut_for(treasure: Treasure) -> Cut {
 }
 
 pub fn ticks_to_cut(treasure: Treasure, manner: Manner) -> Int {
-  claim settling_ticks <= result < 60 * ticks_per_second
+  claim settling_ticks <= result < 59 * ticks_per_second
 
   period = treasure.rhythm().period
   far_end = settling_ticks.ceil_div(period) * period + period / 2

@@ -1,75 +1,142 @@
-// The proof that every treasure can be raised by a steady hand, however the sea has been stirred
-// before. The page never runs this file.
+// The proof that every treasure can be raised by a steady hand, once the serpent is wound, however
+// the sea has been stirred since. It plays as the page does, by giving `Story.tick` a pointer. The
+// page never runs this file.
 //
 // Two seas that get the same strokes draw together. One of them is the player's, and the other is
 // the one that the treasure was cut from, so the player's holes have to line up.
-import ./churn { Churn, all_meetings, rehearsed, settling_ticks, ticks_to_cut, treasure_after }
+import ./churn { all_meetings, rehearsed, settling_ticks, ticks_to_cut, treasure_after }
+import ./hand { Hand }
+import ./plane { Point }
 import ./rhythm { Manner }
 import ./sea { Sea, ring_count, widest_turn }
+import ./story { Story }
 import ./treasure { Treasure }
-import ./tug { fastest_draw, fastest_haul, longest_draw, ticks_per_second }
+import ./tug { fastest_draw, fastest_haul, longest_draw, pixel, ticks_per_second }
 
-// For each meeting, the hand lets go for a second, and then keeps the treasure's rhythm, either
-// slowing into each flag or at an even speed.
-pub fn raise_everything(start: Churn, manner: Manner) -> Churn {
-  claim every treasure: Treasure { result.raised().has(treasure) }
+const minute = 60 * ticks_per_second
 
-  var churn = copy start
-  for meeting in start.meetings..all_meetings {
-    invariant churn.meetings == meeting
+// A story, and how many ticks it has been played for. Only `play` changes either.
+pub type Game { pub readonly story: Story, pub readonly ticks: Int = 0 }
 
-    churn = let_go(churn)
-    if churn.meetings == meeting and treasure_after(meeting) is some(treasure) {
-      churn = keep_rhythm(churn, treasure, manner)
-    }
+fn Game.play(edit self, hand: Hand) {
+  @story.tick(hand)
+  @ticks += 1
+}
+
+fn Game.meetings(self) -> Int { @story.churn.meetings }
+
+// A pointer that asks for this draw. It aims at the middle of a unit, so rounding can't lose one.
+fn pointer_for(wanted: Int) -> Hand {
+  claim result is :pointing(_, draw)
+    and (draw * F64(pixel)).to_int_clamped() == wanted.clamp(0, longest_draw)
+
+  :pointing(Point { x: 0.0, y: 0.0 }, (F64(wanted.clamp(0, longest_draw)) + 0.5) / F64(pixel))
+}
+
+// The hand either slows into each flag or keeps an even speed.
+pub fn raise_everything(start: Story, manner: Manner) -> Game {
+  require start.winding.is_wound()
+
+  claim every treasure: Treasure { result.story.churn.raised().has(treasure) }
+  claim result.ticks <= 4 * ticks_per_second + (all_meetings - start.churn.meetings) * minute
+
+  var game = Game { story: start }
+  wait_for_teams(edit game)
+  for meeting in start.churn.meetings..all_meetings {
+    invariant game.story.act == :churning and game.meetings() == meeting
+    invariant game.ticks <= 4 * ticks_per_second + (meeting - start.churn.meetings) * minute
+
+    make_holes_meet(edit game, manner)
   }
 
-  churn
+  game
+}
+
+fn wait_for_teams(edit game: Game) {
+  proved require game.story.winding.is_wound()
+
+  claim game.story.act == :churning and game.story.churn == old game.story.churn
+  claim game.ticks - old game.ticks < 4 * ticks_per_second
+
+  if game.story.act == :leading { game.play(:away) }
+  while game.story.act != :churning {
+    invariant game.story.act != :leading and game.story.churn == old game.story.churn
+    invariant game.ticks + game.story.ticks_to_wait() - old game.ticks < 4 * ticks_per_second
+    decreases game.story.ticks_to_wait()
+
+    game.play(:away)
+  }
+}
+
+// Lets go for a second, and then keeps the rhythm of the treasure that's sought.
+fn make_holes_meet(edit game: Game, manner: Manner) {
+  proved require game.story.act == :churning and game.meetings() < all_meetings
+
+  claim game.story.act == :churning and game.meetings() == old game.meetings() + 1
+  claim game.ticks - old game.ticks < minute
+
+  meetings = game.meetings()
+  let_go(edit game)
+  if game.meetings() == meetings and treasure_after(meetings) is some(treasure) {
+    keep_rhythm(edit game, treasure, manner)
+  }
 }
 
 // Waits for the gods to haul him back, unless the holes happen to meet first.
-fn let_go(start: Churn) -> Churn {
-  claim result.meetings == start.meetings + 1
-    or (result.meetings == start.meetings and result.tug.turn == 0)
+fn let_go(edit game: Game) {
+  proved require game.story.act == :churning
 
-  var churn = copy start
+  claim game.story.act == :churning and game.ticks - old game.ticks <= ticks_per_second
+  claim game.meetings() == old game.meetings() + 1
+    or (game.meetings() == old game.meetings() and game.story.churn.tug.turn == 0)
+
+  meetings = game.meetings()
   for tick in 0..ticks_per_second {
-    invariant churn.meetings == start.meetings
-    invariant churn.tug.turn <= max(0, longest_draw - tick * fastest_haul)
+    invariant game.story.act == :churning and game.ticks == old game.ticks + tick
+    invariant game.meetings() == meetings
+    invariant game.story.churn.tug.turn <= max(0, longest_draw - tick * fastest_haul)
 
-    churn = churn.after_tick(0)
-    if churn.meetings > start.meetings { return churn }
+    game.play(:away)
+    if game.meetings() > meetings { return }
   }
-
-  churn
 }
 
-// Strokes until the holes meet, which takes less than a minute.
-fn keep_rhythm(start: Churn, treasure: Treasure, manner: Manner) -> Churn {
-  proved require start.tug.turn == 0 and treasure_after(start.meetings) == some(treasure)
+// Strokes until the holes meet.
+fn keep_rhythm(edit game: Game, treasure: Treasure, manner: Manner) {
+  proved require game.story.act == :churning and game.story.churn.tug.turn == 0
+  proved require treasure_after(game.meetings()) == some(treasure)
 
-  claim result.meetings == start.meetings + 1
+  claim game.story.act == :churning and game.meetings() == old game.meetings() + 1
+  claim game.ticks - old game.ticks < 59 * ticks_per_second
 
-  var churn = copy start
+  meetings = game.meetings()
   for tick in 0..ticks_to_cut(treasure, manner) {
-    invariant churn.meetings == start.meetings and churn.ticks_since_meeting >= tick
-    invariant churn.tug == rehearsed(treasure, manner, tick).0
-    invariant are_close(churn.sea, rehearsed(treasure, manner, tick).1, slack_after(tick))
-    invariant tick < settling_ticks or not churn.is_lined_up()
-
-    next = churn.after_tick(treasure.rhythm().draw_at(tick, manner: manner))
-    if next.meetings > start.meetings { return next }
-    proof seas_draw_together(
-      churn.sea,
+    invariant game.story.act == :churning and game.ticks == old game.ticks + tick
+    invariant game.meetings() == meetings and game.story.churn.ticks_since_meeting >= tick
+    invariant game.story.churn.tug == rehearsed(treasure, manner, tick).0
+    invariant are_close(
+      game.story.churn.sea,
       rehearsed(treasure, manner, tick).1,
-      next.tug.turn - churn.tug.turn,
       slack_after(tick),
     )
-    churn = next
+    invariant tick < settling_ticks or not game.story.churn.is_lined_up()
+
+    spec before = game.story.churn
+    wanted = treasure.rhythm().draw_at(tick, manner: manner)
+    game.play(pointer_for(wanted))
+    if game.meetings() > meetings { return }
+
+    // The pointer has drawn him just as the rehearsal did.
+    prove game.story.churn.tug == before.tug.pulled(wanted)
+    proof seas_draw_together(
+      before.sea,
+      rehearsed(treasure, manner, tick).1,
+      game.story.churn.tug.turn - before.tug.turn,
+      slack_after(tick),
+    )
   }
 
   proof slack_runs_out(ticks_to_cut(treasure, manner))
-  churn
 }
 
 // A difference between two seas travels outward, so each ring is allowed more than the last.
