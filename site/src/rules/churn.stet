@@ -53,10 +53,21 @@ pub fn Churn.raised(self) -> List<Treasure> {
 
   claim every treasure: Treasure { result.count(other => other == treasure) <= 1 }
 
+  // Each takes three meetings, and keeps its place as the others are added.
+  claim 3 * result.size <= @meetings < 3 * (result.size + 1)
+  claim every place, treasure in result { Int(treasure) == place }
+
   Treasure.all[..@meetings / meetings_to_raise]
 }
 
 pub fn Churn.phase(self) -> Phase {
+  // What's shown agrees with what's been raised, and the holes are cut for what's sought.
+  claim match result {
+    :seeking(treasure) => Int(treasure) == @raised().size and @cut == cut_for(treasure)
+    :rising(treasure) => @raised().last() == some(treasure)
+    :finished => @raised().size == Treasure.all.size
+  }
+
   if @rising() is some(treasure) { return :rising(treasure) }
   if treasure_after(@meetings) is some(treasure) { :seeking(treasure) } else { :finished }
 }
@@ -86,6 +97,14 @@ pub fn Churn.after_tick(self, wanted: Int) -> Churn {
   claim result.meetings == @meetings
     or result.sea.distance_to(@cut.slowing) <= tolerance
     or result.sea.distance_to(@cut.even) <= tolerance
+
+  // Holes that linger together aren't counted again until half a stroke has passed.
+  claim result.ticks_since_meeting
+    == if result.meetings > @meetings { 0 } else { @ticks_since_meeting + 1 }
+  claim if result.meetings > @meetings {
+    treasure_after(@meetings) is some(treasure)
+      and @ticks_since_meeting + 1 >= treasure.rhythm().period / 2
+  }
 
   pulled = @tug.pulled(wanted)
   next = Churn {

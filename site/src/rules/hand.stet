@@ -14,6 +14,15 @@ pub type Hand =
 pub const resting_rear = 1.35
 
 pub fn Hand.wanted_draw(self, tug: Tug, rhythm: Rhythm) -> Int {
+  // A hand that has let go never draws him, or holds him out.
+  claim if self is :away { result == 0 }
+  claim if self is :released_key { result < tug.turn }
+
+  // The key draws him as far as the flag, and no further.
+  claim if self is :holding_key {
+    min(tug.turn + 1, rhythm.length * pixel) <= result <= rhythm.length * pixel
+  }
+
   // A key can't say how far or how fast, so it moves at the treasure's pace, and only the timing
   // is left to the player. It gets to each end a little early, as a hand does.
   pace = rhythm.length * pixel * 3 / rhythm.period

@@ -40,6 +40,9 @@ pub fn Tug.pulled(self, wanted: Int) -> Tug {
   claim if wanted < @turn and @turn > 0 { wanted <= result.turn < @turn }
   claim if wanted == @turn { result == self }
 
+  // That holds at the ends of his reach too, where he waits for a hand that has gone past them.
+  claim min(@turn, wanted) <= result.turn <= max(@turn, wanted)
+
   gain = (wanted.clamp(0, longest_draw) - @turn).clamp(-fastest_haul, fastest_draw)
   Tug { neck: @neck + gain, tail: @tail - gain, turn: @turn + gain }
 }
