@@ -1,6 +1,6 @@
 // Gestures that are interrupted, and a phone.
-import test_tabs { BrowserTab, css, wait }
-import ./gestures { is_serpent_at, open_page, point_to, wind_by_key }
+import test_tabs { BrowserTab, TestColor, css, wait }
+import ./gestures { caption, circle, color_at, is_serpent_at, open_page, point_to, wind_by_key }
 
 with test_tabs
 
@@ -47,4 +47,65 @@ test "the page fits a phone either way up, and the picture keeps its size as the
   expect not tab.overflows_horizontally(css("html"))
   words = tab.bounding_box(css(".inscription"))
   expect not words.overlaps(picture) and words.y + words.height <= F64(height)
+}
+
+// Hiding a tab takes the focus from its window.
+fn leave_and_return(tab: BrowserTab, time: Duration) {
+  tab.hide()
+  wait(time)
+  tab.show()
+}
+
+test "a pointer lets go when the window loses focus, and takes hold again when it moves" {
+  set_time_limit(3m)
+  tab = open_page()
+  wind_by_key(tab)
+  for x in [-820.0, -830.0] {
+    point_to(tab, x, -200.0)
+    expect is_drawn_out(tab)
+    leave_and_return(tab, 1s)
+    expect not is_drawn_out(tab)
+  }
+}
+
+// Whether the bead between the flags comes to rest this far out.
+fn is_drawn_by(tab: BrowserTab, pixels: F64) -> Bool {
+  wait(1200ms)
+  color_at(tab, -560.0 - pixels, 126.0) == TestColor { r: 47, g: 165, b: 131, a: 255 }
+}
+
+test "a held key lets go when the window loses focus, though its release is never heard" {
+  set_time_limit(3m)
+  tab = open_page()
+  wind_by_key(tab)
+  tab.key_down("left")
+  expect is_drawn_by(tab, 170.0)
+  leave_and_return(tab, 1s)
+  expect is_drawn_by(tab, 0.0)
+  tab.key_up("left")
+  tab.key_down("left")
+  expect is_drawn_by(tab, 170.0)
+}
+
+test "the key holds on as the focus moves within the page, and can be let go in a dialog" {
+  set_time_limit(3m)
+  tab = open_page()
+  wind_by_key(tab)
+  tab.focus("Sound")
+  tab.key_down("left")
+  tab.click("The story")
+  expect is_drawn_by(tab, 170.0)
+  tab.key_up("left")
+  expect is_drawn_by(tab, 0.0)
+}
+
+test "the story waits for a tab that's hidden" {
+  set_time_limit(3m)
+  tab = open_page()
+  circle(tab, 0, 18)
+  leave_and_return(tab, 1m)
+  wait(1s)
+  expect caption(tab)[0] == "His coils close on Mount Mandara."
+  wait(2s)
+  expect caption(tab)[0] == "Something dark lies near. Brisk strokes will stir it."
 }
