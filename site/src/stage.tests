@@ -1,6 +1,9 @@
 // Gestures that are interrupted, and a phone.
 import test_tabs { BrowserTab, TestColor, css, wait }
-import ./gestures { caption, circle, color_at, is_serpent_at, open_page, point_to, wind_by_key }
+import ./gestures {
+  caption, circle, color_at, is_serpent_at, open_page, point_to, raise_by_key, wind_by_key,
+}
+import ./rules/plane { point }
 
 with test_tabs
 
@@ -108,4 +111,44 @@ test "the story waits for a tab that's hidden" {
   expect caption(tab)[0] == "His coils close on Mount Mandara."
   wait(2s)
   expect caption(tab)[0] == "Something dark lies near. Brisk strokes will stir it."
+}
+
+// Lines of twelve points that cross a far wave, a lily, the tortoise's flipper and the arrows.
+const ornaments = [
+  (point(-140.0, -44.0), point(0.0, 3.0)),
+  (point(750.0, 300.0), point(7.0, 0.0)),
+  (point(130.0, 55.0), point(0.0, 5.0)),
+  (point(-33.0, -455.0), point(6.0, 0.0)),
+]
+
+fn ornament_colors(tab: BrowserTab) -> List<List<TestColor>> {
+  wait(1400ms)
+  ornaments.map(((start, step)) => {
+    List.filled_by(12, i => color_at(tab, start.x + step.x * F64(i), start.y + step.y * F64(i)))
+  })
+}
+
+fn which_ornaments_move(tab: BrowserTab) -> List<Bool> {
+  (before, after) = (ornament_colors(tab), ornament_colors(tab))
+  List.filled_by(ornaments.size, i => before[i] != after[i])
+}
+
+test "the ornaments keep still for just as long as reduced motion is asked for" {
+  set_time_limit(3m)
+  tab = open_page()
+  for is_reduced in [false, true, false] {
+    tab.set_reduced_motion(is_reduced)
+    expect which_ornaments_move(tab) == List.filled(4, not is_reduced)
+  }
+}
+
+test "with reduced motion he's still led and drawn, and the poison still rises" {
+  set_time_limit(3m)
+  tab = open_page()
+  tab.set_reduced_motion(true)
+  wind_by_key(tab)
+  point_to(tab, -820.0, -200.0)
+  expect is_drawn_out(tab)
+  expect raise_by_key(tab, 2s) == "Halahala, the poison"
+  expect not is_drawn_out(tab)
 }
