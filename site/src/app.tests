@@ -125,6 +125,21 @@ test "the mountain turns as he's drawn, stops while he's held, and turns back as
   expect crag_colors(tab) == at_first
 }
 
+test "the mountain's near face goes left if he's wound clockwise, and otherwise right" {
+  set_time_limit(3m)
+  is_clockwise = each(true, false)
+  tab = open_page()
+  if is_clockwise { wind(tab) } else { wind_by_key(tab) }
+  wait(1s)
+  (left, right) = (color_at(tab, -51.0, -278.0), color_at(tab, 51.0, -278.0))
+  expect left != right
+
+  // The top tier has 21 crags, so this draw brings one of those two to the front.
+  point_to(tab, -586.3, -200.0)
+  wait(1s)
+  expect color_at(tab, 0.0, -278.0) == (if is_clockwise { right } else { left })
+}
+
 // A separate model of the sea has the poison cut with the second ring 0.64 radians on, and the
 // fourth 0.16 back. So at rest, the second's hole is far to the right, and the fourth's a little
 // left.

@@ -1,4 +1,5 @@
 // Gestures that are interrupted, and a phone.
+import math { tau }
 import test_tabs { BrowserTab, TestColor, css, wait }
 import ./gestures {
   caption, circle, color_at, is_serpent_at, open_page, point_to, raise_by_key, wind_by_key,
@@ -6,6 +7,9 @@ import ./gestures {
 import ./rules/plane { point }
 
 with test_tabs
+
+const bead_color = TestColor { r: 47, g: 165, b: 131, a: 255 }
+const flag_color = TestColor { r: 216, g: 64, b: 44, a: 255 }
 
 fn is_drawn_out(tab: BrowserTab) -> Bool {
   wait(1200ms)
@@ -74,7 +78,7 @@ test "a pointer lets go when the window loses focus, and takes hold again when i
 // Whether the bead between the flags comes to rest this far out.
 fn is_drawn_by(tab: BrowserTab, pixels: F64) -> Bool {
   wait(1200ms)
-  color_at(tab, -560.0 - pixels, 126.0) == TestColor { r: 47, g: 165, b: 131, a: 255 }
+  color_at(tab, -560.0 - pixels, 126.0) == bead_color
 }
 
 test "a held key lets go when the window loses focus, though its release is never heard" {
@@ -151,4 +155,57 @@ test "with reduced motion he's still led and drawn, and the poison still rises" 
   expect is_drawn_out(tab)
   expect raise_by_key(tab, 2s) == "Halahala, the poison"
   expect not is_drawn_out(tab)
+}
+
+test "the story keeps its pace on a screen that's quicker or slower than its ticks" {
+  set_time_limit(5m)
+  tab = open_page(width: 800, height: 400)
+  wind_by_key(tab)
+  tab.set_frame_rate(each(50, 144))
+  wait(200ms)
+
+  // The key covers the poison's 170 pixels in a third of its 1.8 seconds.
+  tab.key_down("left")
+  wait(480ms)
+  expect color_at(tab, -560.0 - 136.0, 126.0) == bead_color
+}
+
+test "with Alt or Command, the key is left to the browser" {
+  set_time_limit(3m)
+  tab = open_page()
+  wind_by_key(tab)
+  for (modifier, pixels) in [("alt", 0.0), ("meta", 0.0), ("shift", 170.0)] {
+    tab.key_down(modifier)
+    tab.key_down("left")
+    expect is_drawn_by(tab, pixels)
+    tab.key_up("left")
+    tab.key_up(modifier)
+  }
+}
+
+test "on an upright phone, a finger that goes from flag to flag raises the poison" {
+  set_time_limit(3m)
+  tab = open_page(width: 390, height: 800)
+  wind_by_key(tab)
+  wait(1s)
+
+  // The track lies below the sea, and is 4.4 times its usual size.
+  box = tab.bounding_box(css("canvas"))
+  scale = box.width / 1800.0
+  (near, length, level) = (1460.0 * scale, 170.0 * 4.4 * scale, box.height / 2.0 + 460.0 * scale)
+  for x in [near + 44.0 * scale, near - length - 44.0 * scale] {
+    expect tab.color_at(css("canvas"), x, level - 150.0 * scale) == flag_color
+  }
+
+  tab.finger_down(css("canvas"), near, level)
+  for frame in 1..=6 * 9 {
+    tab.finger_move(
+      css("canvas"),
+      near - length * (1.0 - (tau * F64(frame) / 9.0).cos()) / 2.0,
+      level,
+    )
+    wait(200ms)
+  }
+
+  expect caption(tab)[0] == "Halahala, the poison"
 }
