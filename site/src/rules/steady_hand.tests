@@ -1,4 +1,5 @@
 import ./plane { point }
+import ./playing { is_whole }
 
 fn just_wound() -> Story {
   var story = Story()
@@ -19,4 +20,26 @@ test "a steady hand finishes what a wild one began" {
 test "a steady hand needs nothing but a wound serpent" {
   game = raise_everything(just_wound(), each(Manner.all))
   expect game.story.churn.raised() == Treasure.all and minute < game.ticks < 5 * minute
+}
+
+type Move = leave | hold | release | point_at(x: i16, y: i16)
+type Moves = List<(Move, u8)> where it.size <= 30
+
+// The proofs say nothing of a tick that panics, which would stop the picture for good.
+test "no mix of the pointer and the key stops the story from being finished" (moves: Moves) {
+  set_time_limit(2m)
+  var story = just_wound()
+  for (move, ticks) in moves {
+    hand: Hand = match move {
+      :leave => :away
+      :hold => :holding_key
+      :release => :released_key
+      :point_at(x, y) => :pointing(point(F64(x), F64(y)), -560.0 - F64(x))
+    }
+
+    for _ in 0..ticks { story.tick(hand) }
+    expect is_whole(story.serpent())
+  }
+
+  expect raise_everything(story, :even).story.churn.raised() == Treasure.all
 }
