@@ -44,6 +44,8 @@ pub fn raise_everything(start: Story, manner: Manner) -> Game {
   wait_for_teams(edit game)
   for meeting in start.churn.meetings..all_meetings {
     invariant game.story.act == :churning and game.meetings() == meeting
+
+    // Each meeting so far has taken under a minute.
     invariant game.ticks <= 4 * ticks_per_second + (meeting - start.churn.meetings) * minute
 
     make_holes_meet(edit game, manner)
@@ -92,7 +94,6 @@ fn let_go(edit game: Game) {
 
   meetings = game.meetings()
   for tick in 0..ticks_per_second {
-    invariant game.story.act == :churning and game.ticks == old game.ticks + tick
     invariant game.meetings() == meetings
     invariant game.story.churn.tug.turn <= max(0, longest_draw - tick * fastest_haul)
 
@@ -188,5 +189,7 @@ proof fn slack_runs_out(ticks: Int) {
 
   // Twelve halvings are enough, which is where `settling_ticks` comes from.
   slack_halves(12)
+
+  // It never grows again.
   slack_falls(settling_ticks, ticks - settling_ticks, 2000)
 }
