@@ -4,9 +4,17 @@ import ./rules/tug { to_pixels }
 
 fn draw(edit story: Story, pixels: F64) { story.tick(:pointing(point(0.0, 0.0), pixels)) }
 
-fn story_seeking(treasure: Treasure) -> Story {
-  var story = Story(), tick = 0
+// Tightening his coils is slow, so it's done once for all these tests.
+const ready_to_churn = wind_by_key()
+
+fn wind_by_key() -> Story {
+  var story = Story()
   while story.act != :churning { story.tick(:holding_key) }
+  story
+}
+
+fn story_seeking(treasure: Treasure) -> Story {
+  var story = ready_to_churn, tick = 0
   while story.sought() != treasure {
     draw(edit story, to_pixels(story.rhythm().draw_at(tick)))
     tick += 1
