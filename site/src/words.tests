@@ -198,3 +198,20 @@ test "a lopsided hand that never rests isn't told to stop resting" {
 
   expect caption(story).detail == "More evenly. Keep one speed, out and back."
 }
+
+// Holds the key and lets it go, for these percentages of the time that a stroke should take.
+fn key_strokes(edit story: Story, held: Int, released: Int, strokes: Int) {
+  period = story.rhythm().period
+  for _ in 0..strokes {
+    for _ in 0..period * held / 100 { story.tick(:holding_key) }
+    for _ in 0..period * released / 100 { story.tick(:released_key) }
+  }
+}
+
+const even_key = "More evenly. Hold the key, and release it for just as long."
+
+test "a key that's in time but lopsided is told so, and not to stop resting" {
+  var story = story_at_rest(:elephant)
+  key_strokes(edit story, 65, 35, 6)
+  expect caption(story).detail == even_key
+}
