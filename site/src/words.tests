@@ -215,3 +215,62 @@ test "a key that's in time but lopsided is told so, and not to stop resting" {
   key_strokes(edit story, 65, 35, 6)
   expect caption(story).detail == even_key
 }
+
+// How long the key is held and released, as percentages of a stroke's time.
+data Presses { held: Share, released: Share }
+type Share = Int where 10 <= it <= 110
+
+// The key takes a third of a stroke to get from one flag to the other.
+const flag_to_flag = 34
+
+fn Presses.obey(edit self, words: Str) {
+  (held, released) = if words == say(:slower) {
+    (min(@held + 2, 110), min(@released + 2, 110))
+  } else if words == say(:quicker) {
+    (max(@held - 2, 10), max(@released - 2, 10))
+  } else if words == say(:longer) {
+    (max(@held, flag_to_flag), max(@released, flag_to_flag))
+  } else if words.contains("without resting") {
+    (flag_to_flag, flag_to_flag)
+  } else if words == even_key {
+    ((@held + @released) / 2, (@held + @released + 1) / 2)
+  } else {
+    return
+  }
+
+  self = Presses { held, released }
+}
+
+// Once the pace has been called right, doing as the page says never makes it wrong again.
+fn expect_key_is_guided(take story: Story, treasure: Treasure, take presses: Presses) {
+  var had_rhythm = false
+  for _ in 0..60 {
+    // A stroke is timed between two far ends, so it takes two to judge a change.
+    key_strokes(edit story, presses.held, presses.released, 2)
+    if story.sought() != treasure { break }
+    words = caption(story).detail
+    if had_rhythm { expect words != say(:slower) and words != say(:quicker) }
+    if words == say(:steady) { had_rhythm = true }
+    presses.obey(words)
+  }
+
+  expect story.churn.raised().has(treasure)
+}
+
+test "a key that does just what the page says is never stuck or led astray" (first: Presses) {
+  set_time_limit(3m)
+  for treasure in Treasure.all {
+    expect_key_is_guided(story_at_rest(treasure), treasure, first)
+  }
+}
+
+test "nor is a key that's lopsided, at the edges of what's called the rhythm" {
+  set_time_limit(2m)
+  treasure = each(Treasure.all)
+  story = story_at_rest(treasure)
+  for time in [94, 95, 100, 106, 107] {
+    for held in 30..=70 by 5 {
+      expect_key_is_guided(story, treasure, Presses { held, released: time - held })
+    }
+  }
+}
