@@ -57,7 +57,11 @@ fn hint(story: Story) -> Str {
   // Strokes of the right length and pace can only keep missing if they're snatched or lopsided.
   is_stuck = min(coach.ticks_of_same_advice(), churn.ticks_since_meeting) > 12 * ticks_per_second
   if advice != :steady or not is_stuck { return say(advice) }
-  if coach.has_rested(story.rhythm()) {
+
+  // The key has a speed of its own, and has to rest at each flag.
+  if story.is_churned_by_key {
+    "More evenly. Hold the key, and release it for just as long."
+  } else if coach.has_rested(story.rhythm()) {
     "More smoothly. Turn at each flag, without resting."
   } else {
     "More evenly. Keep one speed, out and back."
