@@ -91,6 +91,13 @@ test "an even hand that runs on past where he can be drawn is asked for shorter 
   expect said[1..] == ["Shorter strokes. Turn at the flags."]
 }
 
+test "strokes that are twice too slow for the conch aren't to be kept, though its holes meet once" {
+  var story = story_at_rest(:conch)
+  said = hints(edit story, stroke_for(:conch, :blending(0), time: 220), 12)
+  expect said[1] == "The holes met. Twice more." and said.last() == say(:quicker)
+  expect story.sought() == Treasure.conch
+}
+
 // A steady hand's try at a rhythm, in percentages. The flags are at 0 and 100.
 data Attempt { style: Style, near: Near, far: Far, time: Time }
 type Near = Int where -60 <= it <= 30
