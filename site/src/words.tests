@@ -130,7 +130,7 @@ fn expect_true_advice(take story: Story, treasure: Treasure, attempt: Attempt) {
     if story.churn.raised().has(treasure) { return }
   }
 
-  expect not said.has(say(:steady))
+  expect not said.any(words => words.contains("rhythm"))
 
   // A stray meeting of the holes is reported too, and may be the last thing said.
   advised = said.filter_map(words => Advice.all.first_where(advice => say(advice) == words))
