@@ -38,13 +38,11 @@ fn churning_caption(story: Story) -> Caption {
 
 fn hint(story: Story) -> Str {
   (churn, coach) = (story.churn, story.coach)
+
+  // A wrong stroke can make the holes meet in passing, so a meeting says nothing about the rhythm.
   to_go = meetings_to_raise - churn.meetings % meetings_to_raise
   if to_go < meetings_to_raise and churn.ticks_since_meeting < story.rhythm().period * 5 / 4 {
-    return if to_go == 1 {
-      "They met again. Once more."
-    } else {
-      "The holes met. Keep that rhythm."
-    }
+    return if to_go == 1 { "They met again. Once more." } else { "The holes met. Twice more." }
   }
 
   advice = coach.advice

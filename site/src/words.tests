@@ -44,7 +44,7 @@ test "someone who follows the lamp is talked through three meetings" {
   var story = story_seeking(:poison)
   expect hints(edit story, stroke_for(:poison, :blending(0)), 7)[1..] == [
     "That is the rhythm. Hold it while the sea follows.",
-    "The holes met. Keep that rhythm.",
+    "The holes met. Twice more.",
     "They met again. Once more.",
     legend(:poison),
   ]
