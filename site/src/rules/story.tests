@@ -72,6 +72,16 @@ test "nor does he jump for a pointer that darts about" (twist: Twist, darts: Dar
   wind_by_darts(twist, darts)
 }
 
+test "the key finishes a winding that a pointer began clockwise" {
+  var story = Story()
+  for tick in 0..400 {
+    story.tick(pointing_round(:clockwise, F64(tick) / 240.0, 300.0))
+  }
+
+  story.play(:holding_key, 2 * ticks_per_second)
+  expect story.winding.is_wound() and story.winding.twist() == :clockwise
+}
+
 test "drawing him out turns the mountain, and when the hand leaves the gods haul him back" {
   var story = ready_to_churn()
   story.play(:pointing(point(-700.0, -200.0), 150.0), 120)
