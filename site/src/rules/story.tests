@@ -54,14 +54,20 @@ type Radius = Int where 0 <= it <= 1600
 type Pause = Int where 1 <= it <= 90
 type Darts = List<Dart> where it.size <= 24
 
-// After its darts, the pointer goes on in circles until he's wound.
-fn wind_by_darts(twist: Twist, darts: [Dart]) {
+// The pointer in each tick, and how many turns it has made by the end.
+fn darting(twist: Twist, darts: [Dart]) -> (List<Hand>, F64) {
   var hands = List<Hand>(), turns = 0.0
   for dart in darts {
     turns += F64(dart.onward) / 100.0
     hands.grow_by(dart.ticks, pointing_round(twist, turns, F64(dart.radius)))
   }
 
+  (hands, turns)
+}
+
+// After its darts, the pointer goes on in circles until he's wound.
+fn wind_by_darts(twist: Twist, darts: [Dart]) {
+  (hands, turns) = darting(twist, darts)
   _ = wind_smoothly(tick => {
     hands.get(tick) else pointing_round(twist, turns + F64(tick - hands.size) / 240.0, 300.0)
   })
@@ -80,6 +86,24 @@ test "the key finishes a winding that a pointer began clockwise" {
 
   story.play(:holding_key, 2 * ticks_per_second)
   expect story.winding.is_wound() and story.winding.twist() == :clockwise
+}
+
+test "wherever a pointer has left him, the key goes on from there" (twist: Twist, darts: Darts) {
+  set_time_limit(2m)
+  var story = Story()
+  for hand in darting(twist, darts).0 {
+    if story.act == :leading { story.tick(hand) }
+  }
+
+  begun = story.winding.turns()
+  for _ in 0..7 * ticks_per_second {
+    if story.act == :leading { story.tick(:holding_key) }
+
+    // He may lose a little as he turns round, or if he had hardly begun.
+    expect story.winding.turns() > begun - 0.5
+  }
+
+  expect story.winding.is_wound()
 }
 
 test "drawing him out turns the mountain, and when the hand leaves the gods haul him back" {
