@@ -31,8 +31,7 @@ const lamp: Cutout = [
 ]
 
 pub fn draw_way_round(pen: Pen, story: Story, seconds: F64) {
-  // Either way round will do, so the arrows follow the player once he's well on his way.
-  way = if story.winding.turns() > 0.3 { story.winding.twist().sign } else { -1.0 }
+  way = story.winding.onward().sign
   pen.faded(1.0 - ease(story.tightness(), 0.0, 0.2), () => {
     for i in 0..36 {
       angle = tau * F64(i) / 36.0 + way * 0.2 * seconds

@@ -98,5 +98,12 @@ pub fn Winding.twist(self) -> Twist {
   if @head().angle >= 0.0 { :clockwise } else { :counterclockwise }
 }
 
+// Either way round will do, so the arrows and the key follow the player once he's well on his way.
+pub fn Winding.onward(self) -> Twist {
+  if @turns() > 0.3 { @twist() } else { :counterclockwise }
+}
+
 // A goal that leads him on round the mountain, for someone who has no pointer.
-pub fn Winding.way_round(self) -> Point { waist + heading(@head().angle - 0.5) * 290.0 }
+pub fn Winding.way_round(self) -> Point {
+  waist + heading(@head().angle + 0.5 * @onward().sign) * 290.0
+}
