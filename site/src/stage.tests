@@ -209,3 +209,17 @@ test "on an upright phone, a finger that goes from flag to flag raises the poiso
 
   expect caption(tab)[0] == "Halahala, the poison"
 }
+
+test "his heads are still in the picture at the far flag of the longest stroke" {
+  set_time_limit(3m)
+  tab = open_page(width: 1024, height: 768)
+  wind_by_key(tab)
+  point_to(tab, -810.0, 126.0)
+  expect is_drawn_out(tab)
+
+  // There's only night sky down this part of the left edge.
+  for y in 190..300 by 3 {
+    color = tab.color_at(css("canvas"), 0.0, F64(y))
+    expect color.r < 60 and color.g < 60
+  }
+}
