@@ -2,7 +2,8 @@
 import ./rules/hand { Hand }
 import ./rules/plane { Point, point }
 
-const stage_width = 1800.0
+// This leaves room for Vasuki's crown when he's drawn all the way out.
+const stage_width = 1900.0
 const stage_height = 1030.0
 const sky_height = 525.0
 
@@ -36,5 +37,5 @@ pub fn Layout.hand_at(self, on_canvas: Point) -> Hand {
   :pointing(at, (@track.rest.x - at.x) / @track.size)
 }
 
-expect fit(900.0, 615.0).hand_at(point(120.0, 262.5)) == :pointing(point(-660.0, -100.0), 100.0)
+expect fit(950.0, 615.0).hand_at(point(145.0, 262.5)) == :pointing(point(-660.0, -100.0), 100.0)
 expect fit(450.0, 800.0).track == track_below_sea

@@ -191,8 +191,8 @@ test "on an upright phone, a finger that goes from flag to flag raises the poiso
 
   // The track lies below the sea, and is 4.4 times its usual size.
   box = tab.bounding_box(css("canvas"))
-  scale = box.width / 1800.0
-  (near, length, level) = (1460.0 * scale, 170.0 * 4.4 * scale, box.height / 2.0 + 460.0 * scale)
+  scale = box.width / 1900.0
+  (near, length, level) = (1510.0 * scale, 170.0 * 4.4 * scale, box.height / 2.0 + 460.0 * scale)
   for x in [near + 44.0 * scale, near - length - 44.0 * scale] {
     expect tab.color_at(css("canvas"), x, level - 150.0 * scale) == flag_color
   }
