@@ -1,6 +1,6 @@
 // Gestures that are interrupted, and a phone.
 import math { tau }
-import test_tabs { BrowserTab, TestColor, css, wait }
+import test_tabs { BrowserTab, TestColor, becomes_true, css, wait }
 import ./gestures {
   caption, circle, color_at, is_serpent_at, open_page, point_to, raise_by_key, wind_by_key,
 }
@@ -155,6 +155,37 @@ test "with reduced motion he's still led and drawn, and the poison still rises" 
   expect is_drawn_out(tab)
   expect raise_by_key(tab, 2s) == "Halahala, the poison"
   expect not is_drawn_out(tab)
+}
+
+// Whether a treasure moves while it's held up to be seen, which begins 2.6 seconds into its rising.
+fn moves_while_held_up(tab: BrowserTab) -> Bool {
+  before = List.filled_by(25, i => color_at(tab, 110.0 - 3.0 * F64(i), 313.0))
+  wait(600ms)
+  before != List.filled_by(25, i => color_at(tab, 110.0 - 3.0 * F64(i), 313.0))
+}
+
+// Keeps a rhythm, and stops in the very frame in which the headline changes.
+fn churn_until_rising(tab: BrowserTab, time: Duration) {
+  clue = caption(tab)[0]
+  for half in 0..24 {
+    if half % 2 == 0 { tab.key_down("left") }
+    has_risen = becomes_true(time / 2, () => caption(tab)[0] != clue)
+    if half % 2 == 0 { tab.key_up("left") }
+    if has_risen { return }
+  }
+
+  panic("nothing rose")
+}
+
+test "the poison flickers, unless reduced motion is asked for" {
+  set_time_limit(3m)
+  is_reduced = each(false, true)
+  tab = open_page(width: 800, height: 400)
+  tab.set_reduced_motion(is_reduced)
+  wind_by_key(tab)
+  churn_until_rising(tab, 2s)
+  wait(2600ms)
+  expect moves_while_held_up(tab) == not is_reduced
 }
 
 test "the story keeps its pace on a screen that's quicker or slower than its ticks" {
