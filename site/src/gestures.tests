@@ -86,6 +86,9 @@ pub fn key_stroke(tab: BrowserTab, time: Duration) {
   wait(time / 2)
 }
 
+// A stroke's time for each treasure in turn, whose halves are each a whole number of frames.
+pub const key_times = [2s, 2800ms, 4s, 1200ms, 4800ms, 2400ms, 6s]
+
 // Keeps a rhythm until the headline changes, and gives the new one.
 pub fn raise_by_key(tab: BrowserTab, time: Duration) -> Text {
   clue = caption(tab)[0]

@@ -2,9 +2,10 @@
 import math { tau }
 import test_tabs { BrowserTab, TestColor, becomes_true, css, wait }
 import ./gestures {
-  caption, circle, color_at, is_serpent_at, open_page, point_to, raise_by_key, wind_by_key,
+  caption, circle, color_at, is_serpent_at, key_times, open_page, point_to, raise_by_key,
+  wind_by_key,
 }
-import ./rules/plane { point }
+import ./rules/plane { Point, point }
 
 with test_tabs
 
@@ -125,15 +126,15 @@ const ornaments = [
   (point(-33.0, -455.0), point(6.0, 0.0)),
 ]
 
-fn ornament_colors(tab: BrowserTab) -> List<List<TestColor>> {
+fn colors_along(tab: BrowserTab, lines: [(Point, Point)]) -> List<List<TestColor>> {
   wait(1400ms)
-  ornaments.map(((start, step)) => {
+  lines.map(((start, step)) => {
     List.filled_by(12, i => color_at(tab, start.x + step.x * F64(i), start.y + step.y * F64(i)))
   })
 }
 
 fn which_ornaments_move(tab: BrowserTab) -> List<Bool> {
-  (before, after) = (ornament_colors(tab), ornament_colors(tab))
+  (before, after) = (colors_along(tab, ornaments), colors_along(tab, ornaments))
   List.filled_by(ornaments.size, i => before[i] != after[i])
 }
 
@@ -186,6 +187,37 @@ test "the poison flickers, unless reduced motion is asked for" {
   churn_until_rising(tab, 2s)
   wait(2600ms)
   expect moves_while_held_up(tab) == not is_reduced
+}
+
+// Lines that cross a star, a petal, the cow's back, the nectar's pot and its rays.
+const morning_ornaments = [
+  (point(-401.0, -502.0), point(1.4, 0.0)),
+  (point(840.0, -68.0), point(4.0, 0.0)),
+  (point(-506.0, -455.0), point(0.0, 2.0)),
+  (point(0.0, 305.0), point(0.0, 3.0)),
+  (point(180.0, 240.0), point(0.0, 6.0)),
+]
+
+test "with reduced motion, no treasure sways as it's shown, and the morning is still" {
+  set_time_limit(10m)
+  tab = open_page(width: 800, height: 400)
+  tab.set_reduced_motion(true)
+  wind_by_key(tab)
+  for time in key_times {
+    churn_until_rising(tab, time)
+    title = caption(tab)[0]
+    wait(2600ms)
+    expect not moves_while_held_up(tab)
+    while caption(tab)[0] == title { wait(2s) }
+  }
+
+  tab.resize(1280, 800)
+  still = colors_along(tab, morning_ornaments)
+  expect colors_along(tab, morning_ornaments) == still
+  tab.set_reduced_motion(false)
+  (moved, moved_again) =
+    (colors_along(tab, morning_ornaments), colors_along(tab, morning_ornaments))
+  for i, colors in still { expect moved[i] != colors or moved_again[i] != colors }
 }
 
 test "the story keeps its pace on a screen that's quicker or slower than its ticks" {
