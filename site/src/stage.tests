@@ -192,7 +192,7 @@ test "the poison flickers, unless reduced motion is asked for" {
 // Lines that cross a star, a petal, the cow's back, the nectar's pot and its rays.
 const morning_ornaments = [
   (point(-401.0, -502.0), point(1.4, 0.0)),
-  (point(840.0, -68.0), point(4.0, 0.0)),
+  (point(-868.0, -138.0), point(4.0, 0.0)),
   (point(-506.0, -455.0), point(0.0, 2.0)),
   (point(0.0, 305.0), point(0.0, 3.0)),
   (point(180.0, 240.0), point(0.0, 6.0)),
@@ -211,6 +211,8 @@ test "with reduced motion, no treasure sways as it's shown, and the morning is s
     while caption(tab)[0] == title { wait(2s) }
   }
 
+  // The sea shows between the rays, so it has to come to rest.
+  wait(15s)
   tab.resize(1280, 800)
   still = colors_along(tab, morning_ornaments)
   expect colors_along(tab, morning_ornaments) == still

@@ -59,7 +59,7 @@ fn draw_rising(pen: Pen, treasure: Treasure, age: F64, seconds: F64) {
   (lift, flight) = (ease(age, 0.2, 2.0), ease(age, 3.8, 6.5))
   hop = spot(0.0, -80.0, 0.4) * (pi * lift).sin()
   here = (in_sea(treasure).toward(shown, lift) + hop).toward(floating(treasure, seconds), flight)
-  if treasure == :poison { return draw_poison(pen, here, age) }
+  if treasure == :poison { return draw_poison(pen, here, age, seconds) }
 
   leaving = if treasure == :nectar { 0.0 } else { flight }
   draw_glory(pen, here, lift * (1.0 - leaving), seconds)
@@ -67,9 +67,9 @@ fn draw_rising(pen: Pen, treasure: Treasure, age: F64, seconds: F64) {
 }
 
 // It flickers until it has sunk into Shiva's bowl.
-fn draw_poison(pen: Pen, here: Spot, age: F64) {
+fn draw_poison(pen: Pen, here: Spot, age: F64, seconds: F64) {
   size = here.size * (1.0 - ease(age, 6.5, 7.2))
-  pen.put(picture(:poison), here.at, size: size, stretch: 1.0 + 0.04 * (5.0 * age).sin())
+  pen.put(picture(:poison), here.at, size: size, stretch: 1.0 + 0.04 * (5.0 * seconds).sin())
 }
 
 fn floating(treasure: Treasure, seconds: F64) -> Spot {
