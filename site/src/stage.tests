@@ -47,7 +47,7 @@ test "a second finger is ignored, and the gods haul him back when the touch ends
 
 test "the page fits a phone either way up, and the picture keeps its size as the words change" {
   set_time_limit(3m)
-  (width, height) = each((360, 740), (740, 360))
+  (width, height) = each((360, 740), (740, 360), (568, 320))
   tab = open_page(width: width, height: height)
   picture = tab.bounding_box(css("canvas"))
   wind_by_key(tab)
