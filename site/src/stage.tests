@@ -2,7 +2,7 @@
 import math { tau }
 import test_tabs { BrowserTab, TestColor, becomes_true, css, wait }
 import ./gestures {
-  caption, circle, color_at, is_serpent_at, key_times, open_page, point_to, raise_by_key,
+  caption, circle, color_at, is_serpent_at, key_times, open_page, point_to, raise_by_key, stroke,
   wind_by_key,
 }
 import ./rules/plane { Point, point }
@@ -55,6 +55,46 @@ test "the page fits a phone either way up, and the picture keeps its size as the
   expect not tab.overflows_horizontally(css("html"))
   words = tab.bounding_box(css(".inscription"))
   expect not words.overlaps(picture) and words.y + words.height <= F64(height)
+}
+
+// Small windows, on both sides of each size at which the border is laid out anew.
+const small_windows = [
+  (320, 568), (480, 320), (639, 360), (640, 360), (759, 360), (760, 360), (639, 520), (640, 520),
+  (1050, 520),
+]
+
+fn expect_room_in_small_windows(tab: BrowserTab) {
+  for (width, height) in small_windows {
+    tab.resize(width, height)
+    parts =
+      ["canvas", ".inscription", ".tally", ".controls"].map(part => tab.bounding_box(css(part)))
+    expect parts[0].height > 0.65 * F64(height)
+    for i, part in parts {
+      expect part.x + part.width <= F64(width) and part.y + part.height <= F64(height)
+      expect not parts[..i].any(other => other.overlaps(part))
+    }
+  }
+
+  tab.resize(640, 360)
+}
+
+test "small windows have room for the picture, and for each treasure's longest captions" {
+  set_time_limit(10m)
+  tab = open_page(width: 640, height: 360)
+  expect_room_in_small_windows(tab)
+  wind_by_key(tab)
+  for time in key_times {
+    // Five small strokes and a rest bring the longest hint.
+    for _ in 0..5 { stroke(tab, 30.0, 400ms) }
+    wait(15s)
+    expect caption(tab)[1].contains("lamp")
+    expect_room_in_small_windows(tab)
+    title = raise_by_key(tab, time)
+    expect_room_in_small_windows(tab)
+    while caption(tab)[0] == title { wait(2s) }
+  }
+
+  expect_room_in_small_windows(tab)
 }
 
 // Hiding a tab takes the focus from its window.
