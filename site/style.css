@@ -144,7 +144,7 @@ dialog {
   }
 }
 
-@media (width < 640px) {
+@media (width < 760px) {
   main > footer {
     grid-template: 6.75rem 3.75rem / 1fr auto;
     height: auto;
@@ -153,5 +153,34 @@ dialog {
 
   .inscription {
     grid-area: 1 / 1 / 2 / 3;
+  }
+}
+
+/* A small phone on its side has no room for the title, which is left for a screen reader. */
+@media (480px <= width < 760px) and (height < 520px) {
+  main > footer {
+    grid-template: auto auto / 1fr auto;
+    align-content: center;
+    height: 4.5rem;
+  }
+
+  .inscription {
+    grid-area: 1 / 1 / 3 / 2;
+  }
+
+  .headline {
+    font-size: min(1.08rem, 2.8vw);
+  }
+
+  .detail {
+    font-size: min(0.92rem, 2.6vw);
+  }
+
+  h1 {
+    position: absolute;
+    width: 1px;
+    height: 1px;
+    overflow: hidden;
+    clip-path: inset(50%);
   }
 }

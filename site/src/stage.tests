@@ -60,7 +60,7 @@ test "the page fits a phone either way up, and the picture keeps its size as the
 // Small windows, on both sides of each size at which the border is laid out anew.
 const small_windows = [
   (320, 568), (480, 320), (639, 360), (640, 360), (759, 360), (760, 360), (639, 520), (640, 520),
-  (1050, 520),
+  (759, 520), (760, 520), (1050, 520),
 ]
 
 fn expect_room_in_small_windows(tab: BrowserTab) {
