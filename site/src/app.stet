@@ -2,8 +2,11 @@ import ./controls { Controls }
 import ./play
 import ./rules/churn { meetings_to_raise }
 import ./rules/treasure { Treasure }
+import ./speaker { Speaker, WebAudio }
 import ./stage { Stage }
 import ./words
+
+with Speaker = WebAudio {}
 
 const draw_key = "ArrowLeft"
 

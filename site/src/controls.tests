@@ -1,5 +1,7 @@
 import test_tabs { css, role, wait }
-import ./gestures { caption, open_page, raise_by_key, wind_by_key }
+import ./gestures { caption, key_stroke, open_page, raise_by_key, wind_by_key }
+import ./rules/music { Note }
+import ./speaker { Speaker }
 
 with test_tabs
 
@@ -41,4 +43,24 @@ test "sound is off until it's asked for, and the key still works after the butto
   expect raise_by_key(tab, 2s) == "Halahala, the poison"
   tab.click("Sound")
   expect tab.attribute("Sound", "aria-pressed") == "false"
+}
+
+// Its notes never fade.
+shared type FakeSpeaker { sounding: List<Note> = [] }
+
+FakeSpeaker is Speaker {
+  fn play(edit self, note: Note) { @sounding.push(note) }
+}
+
+test "notes sound only while the sound is on" with Speaker = FakeSpeaker {} {
+  set_time_limit(3m)
+  tab = open_page(width: 800, height: 400)
+  wind_by_key(tab)
+  key_stroke(tab, 2s)
+  expect Speaker.sounding.is_empty()
+  tab.click("Sound")
+  expect raise_by_key(tab, 2s) == "Halahala, the poison"
+
+  // There's a bell for each of the first two meetings, and a peal of six for the third.
+  expect Speaker.sounding.count(note => note.voice == :bell) == 8
 }
