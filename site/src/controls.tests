@@ -63,4 +63,7 @@ test "notes sound only while the sound is on" with Speaker = FakeSpeaker {} {
 
   // There's a bell for each of the first two meetings, and a peal of six for the third.
   expect Speaker.sounding.count(note => note.voice == :bell) == 8
+  tab.click("Sound")
+  key_stroke(tab, 2s)
+  expect Speaker.sounding.is_empty()
 }
