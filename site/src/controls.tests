@@ -50,6 +50,7 @@ shared type FakeSpeaker { sounding: List<Note> = [] }
 
 FakeSpeaker is Speaker {
   fn play(edit self, note: Note) { @sounding.push(note) }
+  fn silence(edit self) { @sounding.clear() }
 }
 
 test "notes sound only while the sound is on" with Speaker = FakeSpeaker {} {

@@ -9,13 +9,11 @@ var player = Player()
 
 pub fn toggle() {
   @is_on = not @is_on
-  play(music.greeting)
+  if @is_on { Speaker.play(music.greeting) } else { Speaker.silence() }
 }
 
 pub fn accompany(churn: Churn) {
-  for note in @player.listen(churn.tug.turn, churn.meetings) { play(note) }
-}
-
-fn play(note: Note) {
-  if @is_on { Speaker.play(note) }
+  for note in @player.listen(churn.tug.turn, churn.meetings) {
+    if @is_on { Speaker.play(note) }
+  }
 }

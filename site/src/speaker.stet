@@ -4,6 +4,9 @@ import ./rules/music { Note }
 
 pub port Speaker {
   play(note: Note)
+
+  // Stops every note, including those that haven't begun.
+  silence()
 }
 
 pub data WebAudio {}
@@ -13,6 +16,14 @@ var audio: AudioContext? = none
 
 pub WebAudio is Speaker {
   fn play(self, note: Note) { strike(note) }
+  fn silence(self) { close_audio() }
+}
+
+action close_audio() {
+  overlap if running
+
+  context = @audio.take() else return
+  await context.close()
 }
 
 fn strike(note: Note) {
