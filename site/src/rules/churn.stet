@@ -106,6 +106,16 @@ pub fn Churn.after_tick(self, wanted: Int) -> Churn {
       and @ticks_since_meeting + 1 >= treasure.rhythm().period / 2
   }
 
+  // No stroke cuts a rising short, so Shiva always has time to drink the poison.
+  claim if result.meetings > @meetings and @phase() is :rising(treasure) {
+    @ticks_since_meeting + 1 >= treasure.rising_ticks()
+  }
+
+  // At any other time, holes that have lined up are counted.
+  claim if @phase() is :seeking(treasure) and @ticks_since_meeting >= treasure.rhythm().period / 2 {
+    (result.meetings > @meetings) == (@cut.distance_from(result.sea) <= tolerance)
+  }
+
   pulled = @tug.pulled(wanted)
   next = Churn {
     ..copy self,
