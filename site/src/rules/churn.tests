@@ -67,6 +67,13 @@ test "strokes that are half as long, or far too quick or slow, raise nothing" {
   expect not raises(treasure, List.filled(12, wrong))
 }
 
+// The conch's quick strokes stir only the nearest rings, and so does any first stroke.
+test "three lone strokes with long rests raise the conch, and nothing else" {
+  treasure = each(Treasure.all)
+  (stroke, rest) = (stroke_for(treasure, each(styles)), even_stroke(0, 20_000))
+  expect raises(treasure, [rest, stroke, rest, stroke, rest, stroke]) == (treasure == :conch)
+}
+
 test "the rhythm that raised one treasure doesn't raise the next" {
   place = each(1..Treasure.all.size)
   previous = stroke_for(Treasure.all[place - 1], each(styles))
