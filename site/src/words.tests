@@ -1,3 +1,4 @@
+import ./rules/hand { Hand }
 import ./rules/plane { point }
 import ./rules/playing { Stroke, Style, even_stroke, stroke_for, styles }
 import ./rules/tug { to_pixels }
@@ -280,4 +281,64 @@ test "nor is a key that's lopsided, at the edges of what's called the rhythm" {
       expect_key_is_guided(story, treasure, Presses { held, released: time - held })
     }
   }
+}
+
+const even_pointer = "More evenly. Keep one speed, out and back."
+const smooth_pointer = "More smoothly. Turn at each flag, without resting."
+
+// What a pointer does in each tick of a stroke.
+fn pointer(ticks: Int, pixels_at: fn(Int) -> F64) -> List<Hand> {
+  List.filled_by(ticks, tick => Hand.pointing(point(0.0, 0.0), pixels_at(tick)))
+}
+
+// Goes from one place to another, in the way that half of a stroke does.
+fn glide(from: F64, to: F64, ticks: Int, style: Style) -> List<Hand> {
+  stroke = Stroke { from, length: to - from, ticks: 2 * ticks, style }
+  pointer(ticks, tick => stroke.pixels_at(tick))
+}
+
+fn key_press(held: Int, released: Int) -> List<Hand> {
+  List.filled(held, Hand.holding_key) + List.filled(released, Hand.released_key)
+}
+
+// The advice that's shown as a stroke is repeated, in order. News of a meeting isn't advice.
+fn advice_for(edit story: Story, stroke: [Hand], times: Int) -> List<Text> {
+  var said = List<Text>()
+  for tick in 0..times * stroke.size {
+    story.tick(stroke[tick % stroke.size])
+    if story.sought() is none { break }
+    words = hint(story)
+    is_advice = story.coach.advice is not none and not words.contains(" met")
+    if is_advice and said.last() != words { said.push(words) }
+  }
+
+  said
+}
+
+// It has to be said by the end of the third stroke, and nothing else by the end of the twelfth.
+fn expect_only_advice(treasure: Treasure, stroke: [Hand], words: Str) {
+  var story = story_at_rest(treasure)
+  expect advice_for(edit story, stroke, 3) == [words]
+  expect advice_for(edit story, stroke, 9) == [words]
+}
+
+test "a pointer that snaps back and waits is told to go more smoothly, and isn't praised first" {
+  out = glide(0.0, 220.0, 240, each(styles))
+  expect_only_advice(:cow, out + pointer(240, _ => 0.0), smooth_pointer)
+}
+
+test "a pointer that's slow out and quick back is told to go more evenly, and isn't praised first" {
+  stroke = glide(0.0, 250.0, 504, :blending(100)) + glide(250.0, 0.0, 216, :blending(100))
+  expect_only_advice(:nectar, stroke, even_pointer)
+}
+
+test "a key that's held for most of a stroke is told to go more evenly, and nothing else" {
+  expect_only_advice(:nectar, key_press(504, 216), even_key)
+}
+
+test "three seconds each way raises the nectar within six strokes, and no fault is told" {
+  var story = story_at_rest(:nectar)
+  stroke = glide(0.0, 250.0, 360, :blending(100)) + glide(250.0, 0.0, 360, :blending(100))
+  expect advice_for(edit story, stroke, 6).all(words => words == say(:steady))
+  expect story.churn.raised().has(:nectar)
 }
