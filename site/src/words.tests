@@ -342,3 +342,100 @@ test "three seconds each way raises the nectar within six strokes, and no fault 
   expect advice_for(edit story, stroke, 6).all(words => words == say(:steady))
   expect story.churn.raised().has(:nectar)
 }
+
+// A stroke from flag to flag, within a twentieth of the right time, that spends this percentage of
+// it going one way.
+data Lopsided { style: Style, time: NearlyRight, share: Most, is_slow_out: Bool }
+type NearlyRight = Int where 95 <= it <= 105
+type Most = Int where 65 <= it <= 99
+
+// Its ticks out, and its ticks back.
+fn Lopsided.halves(self, treasure: Treasure) -> (Int, Int) {
+  ticks = treasure.rhythm().period * @time / 100
+  slow = (ticks * @share).ceil_div(100)
+  if @is_slow_out { (slow, ticks - slow) } else { (ticks - slow, slow) }
+}
+
+fn expect_first_advice(treasure: Treasure, stroke: [Hand], words: Str) {
+  var story = story_at_rest(treasure)
+  said = advice_for(edit story, stroke, 5)
+
+  // News of the holes can take up all of the time until they've met thrice.
+  expect said == [words] or (said.is_empty() and story.churn.raised().has(treasure))
+}
+
+test "any pointer that goes one way for two thirds of a stroke is told so at once" (
+  stroke: Lopsided,
+) {
+  set_time_limit(3m)
+  for treasure in Treasure.all {
+    ((out, back), far) = (stroke.halves(treasure), F64(treasure.pixels))
+    hands = glide(0.0, far, out, stroke.style) + glide(far, 0.0, back, stroke.style)
+    expect_first_advice(treasure, hands, even_pointer)
+  }
+}
+
+test "any key that's held or released for two thirds of a stroke is told so at once" (
+  stroke: Lopsided,
+) {
+  set_time_limit(3m)
+  for treasure in Treasure.all {
+    (held, released) = stroke.halves(treasure)
+    expect_first_advice(treasure, key_press(held, released), even_key)
+  }
+}
+
+// A stroke from flag to flag that keeps still for this percentage of its time. That's shared among
+// its stops, each of which comes at some percentage of the way out and back.
+data Halting { style: Style, time: NearlyRight, still: Still, stops: Stops }
+type Still = Int where 33 <= it <= 70
+type Stop = Int where 0 <= it < 100
+type Stops = List<Stop> where 1 <= it.size <= 3
+
+fn Halting.hands(self, treasure: Treasure) -> List<Hand> {
+  whole = stroke_for(treasure, @style, time: @time)
+  pause = (whole.ticks * @still).ceil_div(100 * @stops.size)
+  moving = Stroke { ..whole, ticks: whole.ticks - pause * @stops.size }
+  var hands = List<Hand>()
+  for tick in 0..moving.ticks {
+    stops_here = @stops.count(stop => moving.ticks * stop / 100 == tick)
+    hands.append(pointer(1 + pause * stops_here, _ => moving.pixels_at(tick)))
+  }
+
+  hands
+}
+
+test "any pointer that keeps still for a third of a stroke is told so at once" (stroke: Halting) {
+  set_time_limit(3m)
+  for treasure in Treasure.all {
+    expect_first_advice(treasure, stroke.hands(treasure), smooth_pointer)
+  }
+}
+
+// The page hears of a pointer once in each frame, and on a phone only in steps of two pixels.
+data Screen { frames_a_second: FrameRate, is_coarse: Bool }
+type FrameRate = Int where 10 <= it <= 120
+
+fn Screen.hears(self, tick: Int, pixels_at: fn(Int) -> F64) -> F64 {
+  frame = tick * @frames_a_second / ticks_per_second
+  pixels = pixels_at(frame * ticks_per_second / @frames_a_second)
+  if @is_coarse { 2.0 * (pixels / 2.0).round() } else { pixels }
+}
+
+test "a hand that keeps the exact rhythm is never called uneven, from any start on any screen" (
+  style: Style,
+  screen: Screen,
+  start: u16,
+) {
+  set_time_limit(3m)
+  for treasure in Treasure.all {
+    var story = story_seeking(treasure)
+    exact = stroke_for(treasure, style)
+    hands = pointer(12 * exact.ticks, tick => {
+      screen.hears(tick, heard => exact.pixels_at((heard + start) % exact.ticks))
+    })
+
+    said = advice_for(edit story, hands, 1)
+    expect not said.has(even_pointer) and not said.has(smooth_pointer)
+  }
+}
