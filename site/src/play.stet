@@ -1,11 +1,8 @@
 // The story that's being played, and the hand that's playing it.
 import ./rules/hand { Hand }
 import ./rules/story { Story }
-import ./rules/tug { to_seconds }
+import ./rules/tug { longest_frame, to_seconds }
 import ./sound
-
-// A hidden tab gets no frames, and the story waits for it.
-const longest_frame = 0.25
 
 pub var story = Story()
 var hand = Hand.away
@@ -31,7 +28,7 @@ task let_go_when_unfocused {
 }
 
 pub fn advance(seconds: F64) {
-  @unplayed_seconds += min(seconds, longest_frame)
+  @unplayed_seconds += min(seconds, to_seconds(longest_frame))
   while @unplayed_seconds >= to_seconds(1) {
     @unplayed_seconds -= to_seconds(1)
     @story.tick(@hand)

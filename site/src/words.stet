@@ -38,10 +38,11 @@ fn churning_caption(story: Story) -> Caption {
 
 fn hint(story: Story) -> Str {
   (churn, coach) = (story.churn, story.coach)
+  about_a_stroke = story.rhythm().period * 5 / 4
 
   // A wrong stroke can make the holes meet in passing, so a meeting says nothing about the rhythm.
   to_go = meetings_to_raise - churn.meetings % meetings_to_raise
-  if to_go < meetings_to_raise and churn.ticks_since_meeting < story.rhythm().period * 5 / 4 {
+  if to_go < meetings_to_raise and churn.ticks_since_meeting < about_a_stroke {
     return if to_go == 1 { "They met again. Once more." } else { "The holes met. Twice more." }
   }
 
@@ -52,26 +53,20 @@ fn hint(story: Story) -> Str {
       "Go from flag to flag, and watch the holes."
     }
 
-  // Strokes of the right length and pace can only keep missing if they're snatched or lopsided.
+  // Strokes of the right length and pace can only keep missing if they're a little uneven.
   is_stuck = min(coach.ticks_of_same_advice(), churn.ticks_since_meeting) > 12 * ticks_per_second
-  if advice != :steady or not is_stuck { return say(advice) }
-
-  // The key has a speed of its own, and has to rest at each flag.
-  if story.is_churned_by_key {
-    "More evenly. Hold the key, and release it for just as long."
-  } else if coach.has_rested(story.rhythm()) {
-    "More smoothly. Turn at each flag, without resting."
-  } else {
-    "More evenly. Keep one speed, out and back."
-  }
+  say(if advice == :steady and is_stuck { coach.advice_if_uneven(about_a_stroke) } else { advice })
 }
 
 table say(advice: Advice) -> Str {
-  :longer  => "Longer strokes. Go all the way from flag to flag."
-  :shorter => "Shorter strokes. Turn at the flags."
-  :slower  => "More slowly."
-  :quicker => "More quickly."
-  :steady  => "That is the rhythm. Hold it while the sea follows."
+  :longer     => "Longer strokes. Go all the way from flag to flag."
+  :shorter    => "Shorter strokes. Turn at the flags."
+  :slower     => "More slowly."
+  :quicker    => "More quickly."
+  :smoother   => "More smoothly. Turn at each flag, without resting."
+  :evener     => "More evenly. Keep one speed, out and back."
+  :evener_key => "More evenly. Hold the key, and release it for just as long."
+  :steady     => "That is the rhythm. Hold it while the sea follows."
 }
 
 table clue(treasure: Treasure) -> Str {

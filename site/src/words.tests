@@ -119,7 +119,7 @@ fn Attempt.is_helped_by(self, advice: Advice) -> Bool {
     :shorter => @far - @near > 105
     :slower => @time < 95
     :quicker => @time > 105
-    :steady => false
+    :smoother | :evener | :evener_key | :steady => false
   }
 }
 
@@ -381,7 +381,15 @@ test "any key that's held or released for two thirds of a stroke is told so at o
   set_time_limit(3m)
   for treasure in Treasure.all {
     (held, released) = stroke.halves(treasure)
-    expect_first_advice(treasure, key_press(held, released), even_key)
+    hands = key_press(held, released)
+
+    // The key covers three strokes' lengths in a stroke's time, and up to 14 pixels is a tremor.
+    if 3 * treasure.pixels * min(held, released) > 14 * treasure.rhythm().period {
+      expect_first_advice(treasure, hands, even_key)
+    } else {
+      var story = story_at_rest(treasure)
+      expect advice_for(edit story, hands, 5).is_empty()
+    }
   }
 }
 
@@ -422,20 +430,27 @@ fn Screen.hears(self, tick: Int, pixels_at: fn(Int) -> F64) -> F64 {
   if @is_coarse { 2.0 * (pixels / 2.0).round() } else { pixels }
 }
 
+fn expect_never_called_uneven(treasure: Treasure, style: Style, screen: Screen, start: Int) {
+  exact = stroke_for(treasure, style)
+  hands = pointer(12 * exact.ticks, tick => {
+    screen.hears(tick, heard => exact.pixels_at((heard + start) % exact.ticks))
+  })
+
+  var stirred = story_seeking(treasure), rested = story_at_rest(treasure)
+  said = advice_for(edit stirred, hands, 1) + advice_for(edit rested, hands, 1)
+  expect not said.has(even_pointer) and not said.has(smooth_pointer)
+}
+
 test "a hand that keeps the exact rhythm is never called uneven, from any start on any screen" (
   style: Style,
   screen: Screen,
   start: u16,
 ) {
   set_time_limit(3m)
-  for treasure in Treasure.all {
-    var story = story_seeking(treasure)
-    exact = stroke_for(treasure, style)
-    hands = pointer(12 * exact.ticks, tick => {
-      screen.hears(tick, heard => exact.pixels_at((heard + start) % exact.ticks))
-    })
+  for treasure in Treasure.all { expect_never_called_uneven(treasure, style, screen, start) }
+}
 
-    said = advice_for(edit story, hands, 1)
-    expect not said.has(even_pointer) and not said.has(smooth_pointer)
-  }
+test "nor is the lamp's hand for the conch, which a slow phone hears stop at each flag" {
+  screen = Screen { frames_a_second: 15, is_coarse: true }
+  expect_never_called_uneven(:conch, :blending(0), screen, each(0..8))
 }

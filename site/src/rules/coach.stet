@@ -1,6 +1,6 @@
 // Watches the player's strokes, and says how to bring them nearer to the rhythm that's needed.
 import ./rhythm { Rhythm }
-import ./tug { pixel, ticks_per_second }
+import ./tug { longest_draw, longest_frame, pixel, ticks_per_second }
 
 // A hand has only turned round once it has come back this far. Anything less is a tremor.
 const tremor = 14 * pixel
@@ -14,7 +14,14 @@ const longest_stroke = 14 * ticks_per_second
 // Whatever is called steady has to raise the treasure, so this is less than the holes forgive.
 const allowed_percent = 6
 
-pub type Advice = longer | shorter | slower | quicker | steady
+// A stroke is uneven if it goes one way, or is paused, for this percentage of its time. They're a
+// little under two thirds and a third, since a pointer is only heard from once in each frame.
+const lopsided_percent = 63
+const paused_percent = 31
+
+const shortest_pause = ticks_per_second / 10
+
+pub type Advice = longer | shorter | slower | quicker | smoother | evener | evener_key | steady
 
 pub type Coach {
   pub readonly advice: Advice? = none,
@@ -22,15 +29,20 @@ pub type Coach {
   pub readonly ticks: Int = 0,
   advised_at: Int = 0,
   last_turned_at: Int? = none,
+  is_by_key: Bool = false,
   is_drawing: Bool = false,
   nearest: Int = 0,
   furthest: Int = 0,
   // Vasuki stops at each end of his reach, but the hand can run on.
   hand_nearest: Int = 0,
   hand_furthest: Int = 0,
+  left_nearest_at: Int = 0,
+  left_furthest_at: Int = 0,
   still_at: Int = 0,
   still_since: Int = 0,
   last_rested_at: Int = 0,
+  // How long the pointer has stayed at each spot of this stroke.
+  stays: List<Int> = [],
 }
 
 pub fn Coach.new(draw: Int) -> Coach { Coach { nearest: draw } }
@@ -38,13 +50,21 @@ pub fn Coach.new(draw: Int) -> Coach { Coach { nearest: draw } }
 pub fn Coach.ticks_of_same_advice(self) -> Int { @ticks - @advised_at }
 
 // Whether the hand has rested within about the last stroke.
-pub fn Coach.has_rested(self, rhythm: Rhythm) -> Bool {
-  @ticks - @last_rested_at < rhythm.period * 5 / 4
+fn Coach.has_rested(self, rhythm: Rhythm) -> Bool { @has_rested_within(rhythm.period * 5 / 4) }
+
+fn Coach.has_rested_within(self, ticks: Int) -> Bool { @ticks - @last_rested_at < ticks }
+
+// What to tell a hand that has been uneven for the last so many ticks.
+pub fn Coach.advice_if_uneven(self, ticks: Int) -> Advice {
+  // The key has a speed of its own, and has to rest at each flag.
+  if @is_by_key { return :evener_key }
+  if @has_rested_within(ticks) { :smoother } else { :evener }
 }
 
 // Is told, on every tick, how far out Vasuki has been drawn, and how far out the hand is.
-pub fn Coach.watch(edit self, draw: Int, hand: Int, rhythm: Rhythm) {
+pub fn Coach.watch(edit self, draw: Int, hand: Int, rhythm: Rhythm, is_by_key: Bool = false) {
   @ticks += 1
+  @is_by_key = is_by_key
   @watch_for_rest(hand, rhythm)
   if @last_turned_at is some(then) and @ticks - then > longest_stroke {
     @last_turned_at = none
@@ -54,12 +74,15 @@ pub fn Coach.watch(edit self, draw: Int, hand: Int, rhythm: Rhythm) {
   if @is_drawing {
     @furthest = max(@furthest, draw)
     @hand_furthest = max(@hand_furthest, hand)
+    if hand == @hand_furthest { @left_furthest_at = @ticks }
     if draw < @furthest - tremor { @end_stroke(draw, rhythm) }
   } else {
     @nearest = min(@nearest, draw)
     @furthest = draw
     @hand_nearest = min(@hand_nearest, hand)
+    if hand == @hand_nearest { @left_nearest_at = @ticks }
     @hand_furthest = hand
+    @left_furthest_at = @ticks
     @is_drawing = draw > @nearest + tremor
   }
 }
@@ -67,6 +90,7 @@ pub fn Coach.watch(edit self, draw: Int, hand: Int, rhythm: Rhythm) {
 // A hand that slows into a flag is all but still there, but for less than an eighth of a stroke.
 fn Coach.watch_for_rest(edit self, hand: Int, rhythm: Rhythm) {
   if (hand - @still_at).abs() > drift {
+    if not @is_by_key and @last_turned_at is not none { @stays.push(@ticks - @still_since) }
     @still_at = hand
     @still_since = @ticks
   }
@@ -76,8 +100,7 @@ fn Coach.watch_for_rest(edit self, hand: Int, rhythm: Rhythm) {
 
 fn Coach.end_stroke(edit self, draw: Int, rhythm: Rhythm) {
   if @last_turned_at is some(then) {
-    var advice = judge(@furthest - @nearest, @ticks - then, rhythm)
-    if advice == :steady and @has_run_on(rhythm) { advice = :shorter }
+    advice = @judge_stroke(@ticks - then, rhythm)
     if @advice != advice { @advised_at = @ticks }
     @advice = advice
   }
@@ -87,6 +110,37 @@ fn Coach.end_stroke(edit self, draw: Int, rhythm: Rhythm) {
   @is_drawing = false
   @nearest = draw
   @hand_nearest = draw
+  @left_nearest_at = @ticks
+  @stays.clear()
+}
+
+fn Coach.judge_stroke(self, period: Int, rhythm: Rhythm) -> Advice {
+  advice = judge(@furthest - @nearest, period, rhythm)
+  if advice == :steady and @has_run_on(rhythm) { return :shorter }
+
+  // An uneven hand can turn before Vasuki has caught up, and then the length isn't what's wrong.
+  if advice != :steady and judge(@length_asked(rhythm), period, rhythm) != :steady { return advice }
+  if 100 * ticks_paused(@stays) >= paused_percent * period { return :smoother }
+  if @is_lopsided(period) { @advice_if_uneven(period) } else { advice }
+}
+
+// The key always makes for the other flag.
+fn Coach.length_asked(self, rhythm: Rhythm) -> Int {
+  if @is_by_key { return rhythm.length * pixel }
+  min(@hand_furthest, longest_draw) - max(@hand_nearest, 0)
+}
+
+// A wait at a flag counts with the way there, so for the key this compares held with released.
+fn Coach.is_lopsided(self, period: Int) -> Bool {
+  way_out = @left_furthest_at - @left_nearest_at
+  100 * max(way_out, period - way_out) >= lopsided_percent * period
+}
+
+// Even a moving pointer stays put until the next frame, or for up to three as it turns. The
+// shortest stay shows how long a frame is, unless it's too long to be one.
+fn ticks_paused(stays: [Int]) -> Int {
+  frame = stays.filter(stay => stay <= longest_frame).min() else 0
+  stays.filter(stay => stay >= shortest_pause and stay > frame * 7 / 2).sum()
 }
 
 // Whether Vasuki had to wait at an end of his reach for a hand that was still moving.

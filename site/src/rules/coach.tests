@@ -61,6 +61,7 @@ test "a hand that knows nothing but the advice finds every treasure" {
       :shorter => length -= length / 10
       :slower => milliseconds += milliseconds / 10
       :quicker => milliseconds -= milliseconds / 10
+      :smoother | :evener | :evener_key => panic("an even hand was called uneven")
       :steady => continue
     }
   }

@@ -26,7 +26,6 @@ pub type Story {
   pub readonly winding: Winding,
   pub readonly churn: Churn,
   pub readonly coach: Coach,
-  pub readonly is_churned_by_key: Bool = false,
   // The angle through which his neck curls up.
   rear: F64,
 }
@@ -99,10 +98,14 @@ fn Story.pull(edit self, hand: Hand) {
 
   wanted = hand.wanted_draw(@churn.tug, @rhythm())
   @churn = @churn.after_tick(wanted)
-  @is_churned_by_key = hand is :holding_key | :released_key
   @rear = mix(@rear, hand.wanted_rear(), 0.05)
   if @churn.phase() is :seeking(_) {
-    @coach.watch(@churn.tug.turn, wanted, @rhythm())
+    @coach.watch(
+      @churn.tug.turn,
+      wanted,
+      @rhythm(),
+      is_by_key: hand is :holding_key | :released_key,
+    )
   } else {
     @coach = Coach(@churn.tug.turn)
   }

@@ -3,6 +3,9 @@
 
 pub const ticks_per_second = 120
 
+// The most ticks that are played in one frame. A hidden tab gets no frames, and the story waits.
+pub const longest_frame = ticks_per_second / 4
+
 // This many units of length make one pixel of the stage.
 pub const pixel = 10_000
 
