@@ -454,3 +454,11 @@ test "nor is the lamp's hand for the conch, which a slow phone hears stop at eac
   screen = Screen { frames_a_second: 15, is_coarse: true }
   expect_never_called_uneven(:conch, :blending(0), screen, each(0..8))
 }
+
+test "strokes of 16 seconds are told to go more quickly, until the hand rests" {
+  var story = story_at_rest(:nectar)
+  slow = Stroke { length: 250.0, ticks: 16 * ticks_per_second, style: :blending(0) }
+  expect hints(edit story, slow, 3).last() == "More quickly."
+  for _ in 0..15 * ticks_per_second { draw(edit story, 0.0) }
+  expect caption(story).detail == "Go from flag to flag, and watch the holes."
+}
