@@ -1,4 +1,4 @@
-import ./playing { seeking, stroke_for, styles }
+import ./playing { Percent, Stroke, Style, seeking, stroke_for, styles }
 import ./rhythm { rhythm }
 import ./treasure { Treasure }
 
@@ -67,4 +67,53 @@ test "a hand that knows nothing but the advice finds every treasure" {
   }
 
   expect churn.raised().has(treasure)
+}
+
+fn Coach.watch_stroke(edit self, played: Stroke, from: Int, to: Int, treasure: Treasure) {
+  for tick in from..to {
+    draw = (played.pixels_at(tick % played.ticks) * F64(pixel)).to_int_clamped()
+    @watch(draw, draw, treasure.rhythm())
+  }
+}
+
+type SlowTicks = Int where 7 * ticks_per_second <= it <= 30 * ticks_per_second
+
+test "any unbroken stroke of up to 30 seconds is judged, and its advice stays through the next" (
+  treasure: Treasure,
+  style: Style,
+  ticks: SlowTicks,
+) {
+  played = Stroke { ..stroke_for(treasure, style), ticks }
+  var coach = Coach(0)
+  coach.watch_stroke(played, 0, 2 * ticks, treasure)
+  for tick in 0..ticks {
+    coach.watch_stroke(played, tick, tick + 1, treasure)
+    expect coach.advice == some(Advice.quicker)
+  }
+}
+
+type RestTicks = Int where 14 * ticks_per_second <= it <= 40 * ticks_per_second
+
+test "a rest of 14 seconds, at any point of a stroke, ends the advice and isn't judged" (
+  treasure: Treasure,
+  style: Style,
+  share: Percent,
+  rest: RestTicks,
+) {
+  played = stroke_for(treasure, style)
+  stop = played.ticks * (200 + share) / 100
+  var coach = Coach(0)
+  coach.watch_stroke(played, 0, stop + 1, treasure)
+  for tick in 0..rest {
+    if tick < 13 * ticks_per_second { expect coach.advice == some(Advice.steady) }
+    coach.watch_stroke(played, stop, stop + 1, treasure)
+  }
+
+  expect coach.advice is none
+  for tick in stop..stop + 3 * played.ticks {
+    coach.watch_stroke(played, tick, tick + 1, treasure)
+    expect coach.advice is none | some(:steady)
+  }
+
+  expect coach.advice == some(Advice.steady)
 }
