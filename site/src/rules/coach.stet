@@ -8,8 +8,11 @@ const tremor = 14 * pixel
 // A hand that stays this near to one spot is keeping still.
 const drift = 2 * pixel
 
-// A stroke that takes longer than this was a rest.
-const longest_stroke = 14 * ticks_per_second
+// A hand has left off if it keeps still for this long.
+const longest_pause = 14 * ticks_per_second
+
+// So has one that moves about, and makes no stroke. This lets one of 30 seconds end a little late.
+const longest_stroke = 31 * ticks_per_second
 
 // Whatever is called steady has to raise the treasure, so this is less than the holes forgive.
 const allowed_percent = 6
@@ -65,12 +68,12 @@ pub fn Coach.advice_if_uneven(self, ticks: Int) -> Advice {
 pub fn Coach.watch(edit self, draw: Int, hand: Int, rhythm: Rhythm, is_by_key: Bool = false) {
   @ticks += 1
   @is_by_key = is_by_key
-  @watch_for_rest(hand, rhythm)
-  if @last_turned_at is some(then) and @ticks - then > longest_stroke {
+  if @has_left_off() {
     @last_turned_at = none
     @advice = none
   }
 
+  @watch_for_rest(hand, rhythm)
   if @is_drawing {
     @furthest = max(@furthest, draw)
     @hand_furthest = max(@hand_furthest, hand)
@@ -85,6 +88,11 @@ pub fn Coach.watch(edit self, draw: Int, hand: Int, rhythm: Rhythm, is_by_key: B
     @left_furthest_at = @ticks
     @is_drawing = draw > @nearest + tremor
   }
+}
+
+fn Coach.has_left_off(self) -> Bool {
+  then = @last_turned_at else return false
+  @ticks - @still_since >= longest_pause or @ticks - then > longest_stroke
 }
 
 // A hand that slows into a flag is all but still there, but for less than an eighth of a stroke.
