@@ -135,6 +135,34 @@ test "a held key lets go when the window loses focus, though its release is neve
   expect is_drawn_by(tab, 170.0)
 }
 
+test "a held key keeps him at the flag as the mouse moves and leaves, and then hands him over" {
+  set_time_limit(3m)
+  tab = open_page()
+  wind_by_key(tab)
+  tab.key_down("left")
+  expect is_drawn_by(tab, 170.0)
+  point_to(tab, 0.0, -200.0)
+  expect is_drawn_by(tab, 170.0)
+  tab.hover(css("h1"))
+  expect is_drawn_by(tab, 170.0)
+  tab.key_up("left")
+  expect is_drawn_by(tab, 0.0)
+  point_to(tab, -645.0, 126.0)
+  expect is_drawn_by(tab, 85.0)
+}
+
+test "a held key goes on winding him as the mouse moves and leaves" {
+  set_time_limit(3m)
+  tab = open_page(width: 800, height: 400)
+  tab.key_down("left")
+  wait(1s)
+  point_to(tab, 0.0, -200.0)
+  wait(1s)
+  tab.hover(css("h1"))
+  wait(3s)
+  expect caption(tab)[0] == "His coils close on Mount Mandara."
+}
+
 test "the key holds on as the focus moves within the page, and can be let go in a dialog" {
   set_time_limit(3m)
   tab = open_page()
