@@ -14,14 +14,14 @@ const draw_key = "ArrowLeft"
 fn press_key(event: KeyEvent) {
   if event.key != draw_key or event.alt or event.meta { return }
   event.prevent_default()
-  play.move_hand(:holding_key)
+  play.hear(:key_down)
 }
 
 view Page() {
   <main
     class="dark"
     on.keydown={press_key(event)}
-    on.keyup={if event.key == draw_key { play.release_key() }}
+    on.keyup={if event.key == draw_key { play.hear(:key_up) }}
   >
     <div class="stage"><Stage/></div>
     <footer>

@@ -1,5 +1,5 @@
 // The story that's being played, and the hand that's playing it.
-import ./rules/hand { Hand }
+import ./rules/hand { Hand, Input }
 import ./rules/story { Story }
 import ./rules/tug { longest_frame, to_seconds }
 import ./sound
@@ -13,17 +13,13 @@ pub fn begin_again() {
   @hand = :away
 }
 
-pub fn move_hand(moved: Hand) { @hand = moved }
-
-pub fn release_key() {
-  if @hand == :holding_key { @hand = :released_key }
-}
+pub fn hear(input: Input) { @hand = @hand.after(input) }
 
 // A key that's let go in another window is never reported.
 task let_go_when_unfocused {
   loop {
     await Window.wait_for(["blur"])
-    @hand = :away
+    hear(:focus_lost)
   }
 }
 

@@ -28,7 +28,7 @@ pub view Stage() {
 fn follow(event: PointerEvent) {
   if is_second_finger(event) { return }
   if event.touch { @finger = event.id }
-  play.move_hand(layout.fit(event.width, event.height).hand_at(point(event.x, event.y)))
+  play.hear(:pointer(layout.fit(event.width, event.height).hand_at(point(event.x, event.y))))
 }
 
 fn leave(event: PointerEvent) {
@@ -36,7 +36,7 @@ fn leave(event: PointerEvent) {
   @finger = none
 
   // A mouse that overshoots the left edge is still pulling.
-  if event.x <= 0.0 and not event.touch { follow(event) } else { play.move_hand(:away) }
+  if event.x <= 0.0 and not event.touch { follow(event) } else { play.hear(:pointer(:away)) }
 }
 
 fn is_second_finger(event: PointerEvent) -> Bool { @finger is some(first) and event.id != first }
