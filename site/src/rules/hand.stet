@@ -26,7 +26,7 @@ pub fn Hand.after(self, input: Input) -> Hand {
   claim if input is :focus_lost { result is :away }
 
   match input {
-    :pointer(moved) => moved
+    :pointer(moved) => if self is :holding_key { self } else { moved }
     :key_down => :holding_key
     :key_up => if self is :holding_key { :released_key } else { self }
     :focus_lost => :away
