@@ -1,6 +1,8 @@
 // What the page tests do with the pointer, and how they look at the canvas.
 import math { tau }
 import test_tabs { BrowserTab, TestColor, css, open_blank_tab, wait }
+import ./layout
+import ./rules/plane { Point }
 
 // Few frames make a long story quick to test.
 pub fn open_page(width: Int = 1280, height: Int = 800) -> BrowserTab {
@@ -17,6 +19,13 @@ fn on_canvas(tab: BrowserTab, x: F64, y: F64) -> (F64, F64) {
   box = tab.bounding_box(css("canvas"))
   scale = min(box.width / 1900.0, box.height / 1030.0)
   (box.width / 2.0 + x * scale, box.height / 2.0 + (y + 10.0) * scale)
+}
+
+// Where the near flag should stand on the canvas, and how far from it one pixel of a draw is.
+pub fn find_track(tab: BrowserTab) -> (Point, F64) {
+  box = tab.bounding_box(css("canvas"))
+  fitted = layout.fit(box.width, box.height)
+  (fitted.origin + fitted.track.rest * fitted.scale, fitted.track.size * fitted.scale)
 }
 
 pub fn point_to(tab: BrowserTab, x: F64, y: F64) {

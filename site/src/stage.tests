@@ -2,10 +2,11 @@
 import math { tau }
 import test_tabs { BrowserTab, TestColor, becomes_true, css, wait }
 import ./gestures {
-  caption, circle, color_at, is_serpent_at, key_times, open_page, point_to, raise_by_key, stroke,
-  wind_by_key,
+  caption, circle, color_at, find_track, is_serpent_at, key_times, open_page, point_to,
+  raise_by_key, stroke, wind_by_key,
 }
 import ./rules/plane { Point, point }
+import ./rules/treasure { Treasure }
 
 with test_tabs
 
@@ -341,6 +342,48 @@ test "on an upright phone, a finger that goes from flag to flag raises the poiso
   }
 
   expect caption(tab)[0] == "Halahala, the poison"
+}
+
+// Checks that the flags are drawn at least `apart`, and follows the lamp between them.
+fn raise_by_finger(tab: BrowserTab, treasure: Treasure, apart: F64) -> Text {
+  wait(1s)
+  (near, size) = find_track(tab)
+  length = F64(treasure.pixels) * size
+  expect length >= apart
+  for x in [near.x + 10.0 * size, near.x - length - 10.0 * size] {
+    expect tab.color_at(css("canvas"), x, near.y - 34.0 * size) == flag_color
+  }
+
+  (clue, frames) = (caption(tab)[0], treasure.milliseconds / 200)
+  tab.finger_down(css("canvas"), near.x, near.y)
+  for frame in 1..=6 * frames {
+    share = (1.0 - (tau * F64(frame) / F64(frames)).cos()) / 2.0
+    tab.finger_move(css("canvas"), (near.x - length * share).round(), near.y)
+    wait(200ms)
+    words = caption(tab)
+    if words[0] != clue { break }
+    expect not words[1].starts_with("More")
+  }
+
+  tab.finger_up()
+  caption(tab)[0]
+}
+
+test "on a sideways phone the flags are a thumb apart, and a finger between them raises treasures" {
+  set_time_limit(10m)
+  (width, height) = each((568, 320), (844, 390))
+  tab = open_page(width: width, height: height)
+  wind_by_key(tab)
+  for i, treasure in Treasure.all {
+    title = match treasure {
+      :conch => raise_by_finger(tab, treasure, 60.0)
+      :nectar => raise_by_finger(tab, treasure, 125.0)
+      else => raise_by_key(tab, key_times[i])
+    }
+
+    expect tab.name_of(css(".tally")) == "{i + 1} of 7 raised"
+    while caption(tab)[0] == title { wait(2s) }
+  }
 }
 
 test "his heads are still in the picture at the far flag of the longest stroke" {
