@@ -61,11 +61,16 @@ pub fn wind(tab: BrowserTab) {
   wait(3200ms)
 }
 
+fn draw_by(tab: BrowserTab, pixels: F64) {
+  (near, size) = find_track(tab)
+  tab.point_at(css("canvas"), near.x - pixels * size, on_canvas(tab, 0.0, -200.0).1)
+}
+
 // Draws him out by `length` and lets him back, moving once in each frame.
 pub fn stroke(tab: BrowserTab, length: F64, time: Duration) {
   frames = time.ms() / 200
   for frame in 1..=frames {
-    point_to(tab, -560.0 - length * (1.0 - (tau * F64(frame) / F64(frames)).cos()) / 2.0, -200.0)
+    draw_by(tab, length * (1.0 - (tau * F64(frame) / F64(frames)).cos()) / 2.0)
     wait(200ms)
   }
 }
@@ -73,7 +78,7 @@ pub fn stroke(tab: BrowserTab, length: F64, time: Duration) {
 pub fn even_stroke(tab: BrowserTab, length: F64, time: Duration) {
   frames = time.ms() / 200
   for frame in 1..=frames {
-    point_to(tab, -560.0 - length * 2.0 * F64(min(frame, frames - frame)) / F64(frames), -200.0)
+    draw_by(tab, length * 2.0 * F64(min(frame, frames - frame)) / F64(frames))
     wait(200ms)
   }
 }

@@ -3,7 +3,7 @@
 import math { tau }
 import ../art/colors { brass, cream, gold, jade, milk, saffron, vermilion }
 import ../art/paper { Cutout, circle, dots, paint, sheet, strip }
-import ../layout { Track }
+import ../layout { Track, track_below_head }
 import ../rules/plane { ease, heading, point }
 import ../rules/serpent { waist }
 import ../rules/story { Story }
@@ -43,15 +43,22 @@ pub fn draw_way_round(pen: Pen, story: Story, seconds: F64) {
 pub fn draw_track(pen: Pen, story: Story, track: Track) {
   if story.sought() is none { return }
   pen.faded(ease(to_seconds(story.coach.ticks), 0.0, 0.5), () => {
-    pen.at(track.rest, () => draw_stroke(pen, story, track.is_below_head()), size: track.size)
+    if not track.is_below_sea() { draw_threads(pen, story, track) }
+    pen.at(track.rest, () => draw_stroke(pen, story), size: track.size)
   })
 }
 
-fn draw_stroke(pen: Pen, story: Story, has_threads: Bool) {
+// They don't grow with the track, or they'd cross the treasures in the sky.
+fn draw_threads(pen: Pen, story: Story, track: Track) {
+  for draw in [0.0, F64(story.rhythm().length)] {
+    pen.put(thread, point(track.rest.x - draw * track.size, track_below_head.rest.y))
+  }
+}
+
+fn draw_stroke(pen: Pen, story: Story) {
   (near, far) = (point(0.0, 0.0), point(-F64(story.rhythm().length), 0.0))
   pen.bar(near, far, brass, 7.0)
   for (end, outward) in [(near, 1.0), (far, -1.0)] {
-    if has_threads { pen.put(thread, end) }
     pen.put(flag, end, stretch: outward)
   }
 
