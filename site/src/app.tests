@@ -1,7 +1,7 @@
 import test_tabs { BrowserTab, TestColor, css, wait }
 import ./gestures {
   caption, circle, raise_by_key, wind_by_key, color_at, is_serpent_at, open_page, point_to, stroke,
-  even_stroke, wind,
+  even_stroke, on_canvas, wind,
 }
 
 with test_tabs
@@ -9,6 +9,24 @@ with test_tabs
 test "the page opens on a white sea under a night sky" {
   tab = open_page()
   expect color_at(tab, 500.0, 100.0).r > 200 and color_at(tab, -880.0, -120.0).r < 60
+}
+
+fn expect_shore_at_both_edges(tab: BrowserTab) {
+  for x in [0.0, tab.bounding_box(css("canvas")).width - 1.0] {
+    colors = [-150.0, -12.0, -8.0, -4.0, 22.0, 200.0].map(
+      y => tab.color_at(css("canvas"), x, on_canvas(tab, 0.0, y).1)
+    )
+    (sky, wave, bank, water) = (colors[0], colors[1..4], colors[4], colors[5])
+    expect bank.r > bank.g + 30 and bank.g > bank.b
+    expect wave.any(color => color.r > 140 and color.b > 140)
+    expect sky.b > sky.r + 30 and water.b > water.r + 30
+  }
+}
+
+test "the banks and the white waves reach both edges of a wide picture" {
+  set_time_limit(3m)
+  (width, height) = each((844, 300), (2560, 600))
+  expect_shore_at_both_edges(open_page(width: width, height: height))
 }
 
 test "once he's wound, what's drawn out on the left is gone from the right" {
