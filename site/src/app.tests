@@ -1,8 +1,9 @@
 import test_tabs { BrowserTab, TestColor, css, wait }
 import ./gestures {
   caption, circle, raise_by_key, wind_by_key, color_at, is_serpent_at, open_page, point_to, stroke,
-  even_stroke, on_canvas, wind,
+  even_stroke, wind,
 }
+import ./layout
 
 with test_tabs
 
@@ -12,9 +13,11 @@ test "the page opens on a white sea under a night sky" {
 }
 
 fn expect_shore_at_both_edges(tab: BrowserTab) {
-  for x in [0.0, tab.bounding_box(css("canvas")).width - 1.0] {
+  box = tab.bounding_box(css("canvas"))
+  fitted = layout.fit(box.width, box.height)
+  for x in [0.0, box.width - 1.0] {
     colors = [-150.0, -12.0, -8.0, -4.0, 22.0, 200.0].map(
-      y => tab.color_at(css("canvas"), x, on_canvas(tab, 0.0, y).1)
+      y => tab.color_at(css("canvas"), x, fitted.origin.y + y * fitted.scale)
     )
     (sky, wave, bank, water) = (colors[0], colors[1..4], colors[4], colors[5])
     expect bank.r > bank.g + 30 and bank.g > bank.b
@@ -27,6 +30,18 @@ test "the banks and the white waves reach both edges of a wide picture" {
   set_time_limit(3m)
   (width, height) = each((844, 300), (2560, 600))
   expect_shore_at_both_edges(open_page(width: width, height: height))
+}
+
+test "the sky, the waves, the banks and the water fill a window of any shape" {
+  set_time_limit(5m)
+  tab = open_page()
+  for width in [320, 568, 701, 933, 1280, 1777, 3440, 5120, 9000] {
+    for height in [300, 390, 720] {
+      tab.resize(width, height)
+      wait(200ms)
+      expect_shore_at_both_edges(tab)
+    }
+  }
 }
 
 test "once he's wound, what's drawn out on the left is gone from the right" {

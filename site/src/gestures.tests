@@ -15,7 +15,7 @@ pub fn open_page(width: Int = 1280, height: Int = 800) -> BrowserTab {
 }
 
 // Where a point of the stage is on the canvas, in a window that's wider than it's high.
-pub fn on_canvas(tab: BrowserTab, x: F64, y: F64) -> (F64, F64) {
+fn on_canvas(tab: BrowserTab, x: F64, y: F64) -> (F64, F64) {
   box = tab.bounding_box(css("canvas"))
   scale = min(box.width / 1900.0, box.height / 1030.0)
   (box.width / 2.0 + x * scale, box.height / 2.0 + (y + 10.0) * scale)
