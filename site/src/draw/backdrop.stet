@@ -49,16 +49,22 @@ pub fn draw_sky(pen: Pen, dawn: F64, seconds: F64) {
   }
 }
 
+// How many steps of this size it takes to get from the middle to the picture's edge.
+fn steps_to_edge(pen: Pen, step: F64) -> Int { (pen.reach / step).ceil().to_int_clamped() }
+
 pub fn draw_far_waves(pen: Pen, seconds: F64) {
-  for i in -18..=18 {
-    pen.put(scenery.far_wave, point(80.0 * F64(i), 3.0 + 3.0 * (0.9 * seconds + F64(i)).sin()))
+  step = 80.0
+  last = steps_to_edge(pen, step)
+  for i in -last..=last {
+    pen.put(scenery.far_wave, point(step * F64(i), 3.0 + 3.0 * (0.9 * seconds + F64(i)).sin()))
   }
 }
 
 pub fn draw_banks(pen: Pen) {
+  step = 119.0
   for side in [-1.0, 1.0] {
-    for i in 0..12 {
-      pen.put(scenery.bank, point(side * (160.0 + 119.0 * F64(i)), 0.0), stretch: side)
+    for i in 0..steps_to_edge(pen, step) {
+      pen.put(scenery.bank, point(side * (160.0 + step * F64(i)), 0.0), stretch: side)
     }
   }
 }

@@ -16,7 +16,8 @@ fn path_of(outline: Str) -> Path2D {
   path
 }
 
-pub type Pen { context: CanvasRenderingContext2D }
+// `reach` is how far the canvas goes on each side of the stage's middle.
+pub type Pen { context: CanvasRenderingContext2D, pub readonly reach: F64 }
 
 // A pen that draws in the stage's pixels, which are `scale` times the size of the canvas's.
 pub fn Pen.new(context: CanvasRenderingContext2D, origin: Point, scale: F64) -> Pen {
@@ -25,7 +26,7 @@ pub fn Pen.new(context: CanvasRenderingContext2D, origin: Point, scale: F64) -> 
   context.shadow_offset_y = 2.6 * scale
   context.line_cap = :round
   context.line_join = :round
-  Pen { context }
+  Pen { context, reach: origin.x / scale }
 }
 
 // Draws with the origin moved to `place`. A `stretch` of -1 makes a mirror image.
@@ -105,10 +106,10 @@ pub fn Pen.bar(self, from: Point, to: Point, color: Color, width: F64) {
 pub fn Pen.band(self, top: F64, bottom: F64, color: Color) {
   @context.shadow_color = "transparent"
   @context.fill_style = color.css()
-  @context.fill_rect(-beyond, top, 2.0 * beyond, bottom - top)
+  @context.fill_rect(-@reach, top, 2.0 * @reach, bottom - top)
 }
 
-// Further from the middle of the stage than any window reaches.
+// Further above or below the middle of the stage than any window reaches.
 pub const beyond = 20_000.0
 
 fn Pen.lay(self, piece: Piece, color: Str) {
