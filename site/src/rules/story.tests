@@ -1,5 +1,6 @@
 import math { tau }
-import ./plane { heading, point }
+import random
+import ./plane { Point, heading, point }
 import ./playing { furthest_move, is_whole, jump }
 import ./serpent { waist }
 import ./tug { pixel }
@@ -76,6 +77,49 @@ fn wind_by_darts(twist: Twist, darts: [Dart]) {
 test "nor does he jump for a pointer that darts about" (twist: Twist, darts: Darts) {
   set_time_limit(2m)
   wind_by_darts(twist, darts)
+}
+
+// The tortoise, the waist, the crags that flare out from it, and the peaks.
+fn is_over_mountain(at: Point) -> Bool {
+  if at.y > -30.0 { return at.y < 60.0 and at.x.abs() < 134.0 }
+  at.x.abs() < min(max(70.0, -120.0 - at.y), 480.0 + at.y)
+}
+
+// A link blinks if it changes sides twice in a third of a second, and the mountain shows either.
+fn expect_no_blink_as_coils_tighten(take story: Story) {
+  var pose = story.serpent(), last_changes = Map<Int, (Int, Bool)>()
+  for tick in 0..=tightening_ticks {
+    story.tick(:away)
+    before = replace(edit pose, story.serpent())
+    for i, joint in pose.joints {
+      if joint.is_behind() == before.joints[i].is_behind() { continue }
+      is_seen = is_over_mountain(joint.on_stage())
+      if last_changes.get(i) is some((then, was_seen)) {
+        expect tick - then > ticks_per_second / 3 or not (is_seen or was_seen)
+      }
+
+      last_changes[i] = (tick, is_seen)
+    }
+  }
+
+  expect story.act == :churning
+}
+
+// The pointer darts about at random, within `radius` of the mountain, until he's wound.
+fn wound_wildly(twist: Twist, radius: Int, seed: Int) -> Story {
+  var story = Story(), rng = random.new(seed), turns = 0.0
+  loop {
+    turns += F64(rng.below(61) - 15) / 100.0
+    hand = pointing_round(twist, turns, F64(rng.below(radius)))
+    for _ in 0..=rng.below(90) {
+      story.tick(hand)
+      if story.act != :leading { return story }
+    }
+  }
+}
+
+test "no link blinks behind the mountain as the coils tighten after a wild winding" {
+  expect_no_blink_as_coils_tighten(wound_wildly(:counterclockwise, 700, 19))
 }
 
 test "the key finishes a winding that a pointer began clockwise" {
