@@ -122,6 +122,13 @@ test "no link blinks behind the mountain as the coils tighten after a wild windi
   expect_no_blink_as_coils_tighten(wound_wildly(:counterclockwise, 700, 19))
 }
 
+type Sweep = Int where 300 <= it <= 1600
+
+test "no link blinks after any wild winding" (twist: Twist, radius: Sweep, seed: u32) {
+  set_time_limit(2m)
+  expect_no_blink_as_coils_tighten(wound_wildly(twist, radius, seed))
+}
+
 test "the key finishes a winding that a pointer began clockwise" {
   var story = Story()
   for tick in 0..400 {
