@@ -29,7 +29,9 @@ fn Place.in_space(self) -> Vec3<F64> {
 pub data Joint { position: Vec3<F64>, nearest: Place }
 
 pub fn Joint.on_stage(self) -> Point { @position.xy() }
-pub fn Joint.is_behind(self) -> Bool { @position.z < 0.0 }
+
+// Bunched links zigzag in depth, so a joint's side goes by how far round the mountain it is.
+pub fn Joint.is_behind(self) -> Bool { @nearest.angle.sin() < 0.0 }
 
 // His joints, from his head to the tip of his tail.
 pub type Serpent { pub readonly joints: List<Joint> }
@@ -70,26 +72,43 @@ fn aim(near: Vec3<F64>, far: Vec3<F64>) -> Vec3<F64>? {
   near.mix(far, (F64(link_length) - near.length()) / (far.length() - near.length())).normalize()
 }
 
-// A pose that's part of the way from this one to another.
-pub fn Serpent.blended(self, other: Serpent, share: F64) -> Serpent {
-  places =
+// Where his joints should be, part of the way from this pose to another.
+pub fn Serpent.blended(self, other: Serpent, share: F64) -> List<Joint> {
+  spaced_along(
     List.filled_by(@joints.size, i => between(@joints[i].nearest, other.joints[i].nearest, share))
-
-  // Links only follow a path closely if its places are nearer together than their own ends.
-  Serpent.along(
-    List.filled_by(link_count * 4, i => between(places[i / 4], places[i / 4 + 1], F64(i % 4) / 4.0))
   )
+}
+
+// Measures out his joints along a path, and straight on past its end. They bunch up in a tight
+// loop. Whole links would cut across it, and all that followed would leap round the mountain.
+fn spaced_along(path: [Place]) -> List<Joint> {
+  legs = List.filled_by(path.size - 1, i => path[i + 1].in_space() - path[i].in_space())
+  var joints = List<Joint>(), leg = 0, distance = 0.0
+  for _ in 0..=link_count {
+    while leg < legs.size - 1 and distance >= legs[leg].length() {
+      distance -= legs[leg].length()
+      leg += 1
+    }
+
+    share = if distance < legs[leg].length() { distance / legs[leg].length() } else { 1.0 }
+    nearest = between(path[leg], path[leg + 1], share)
+    overrun = legs[leg].normalize_or_zero() * max(distance - legs[leg].length(), 0.0)
+    joints.push(Joint { position: nearest.in_space() + overrun, nearest })
+    distance += F64(link_length)
+  }
+
+  joints
 }
 
 fn between(from: Place, to: Place, share: F64) -> Place { from + (to - from) * share }
 
-// Moves toward another pose, with no joint going further across the stage than `reach`.
-pub fn Serpent.moved_toward(self, goal: Serpent, reach: F64) -> Serpent {
+// Moves each joint toward its goal, with none going further across the stage than `reach`.
+pub fn Serpent.moved_toward(self, goal: [Joint], reach: F64) -> Serpent {
   link = F64(link_length)
-  var position = Vec3.of(step_toward(@head(), goal.head(), reach), goal.joints[0].position.z)
-  var joints: List<Joint> = [Joint { ..goal.joints[0], position }]
+  var position = Vec3.of(step_toward(@head(), goal[0].on_stage(), reach), goal[0].position.z)
+  var joints: List<Joint> = [Joint { ..goal[0], position }]
   for i in 1..=link_count {
-    (was, wanted, pin) = (@joints[i].on_stage(), goal.joints[i], position.xy())
+    (was, wanted, pin) = (@joints[i].on_stage(), goal[i], position.xy())
 
     // Its link drags it no further than the joint before it moved, and it spends what's left.
     dragged = step_toward(pin, was, link)

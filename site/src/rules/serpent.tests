@@ -23,7 +23,7 @@ test "he gets from any pose to any other, whole, and no faster than he's allowed
   goal = crooked(to.0, to.1)
   var pose = crooked(from.0, from.1)
   for _ in 0..360 {
-    next = pose.moved_toward(goal, 36.0)
+    next = pose.moved_toward(goal.joints, 36.0)
     expect is_whole(next) and furthest_move(pose, next) < 36.001
     pose = next
   }

@@ -87,7 +87,7 @@ fn Story.lead(edit self, hand: Hand) {
   if @winding.is_wound() { @act = :tightening(0, @winding.serpent()) }
 }
 
-// As a loop in his trail closes, the blended pose can leap. So he follows it at a limited speed.
+// The ends of a blend can whip round, so he follows it at a limited speed.
 fn Story.tightened(self, pose: Serpent, ticks: Int) -> Serpent {
   share = ease(F64(ticks) / F64(tightening_ticks), 0.0, 0.75)
   pose.moved_toward(@winding.serpent().blended(@wound_pose(), share), fastest_tightening)
