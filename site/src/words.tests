@@ -336,6 +336,28 @@ test "a key that's held for most of a stroke is told to go more evenly, and noth
   expect_only_advice(:nectar, key_press(504, 216), even_key)
 }
 
+test "a stroke that's only a little lopsided is corrected after 12 seconds of praise" {
+  (stroke, words) = each(
+    (glide(0.0, 250.0, 432, :blending(100)) + glide(250.0, 0.0, 288, :blending(100)), even_pointer),
+    (key_press(453, 267), even_key),
+  )
+  var story = story_at_rest(:nectar), praised = 0
+  for tick in 0..12 * stroke.size {
+    story.tick(stroke[tick % stroke.size])
+    if caption(story).detail == say(:steady) { praised += 1 }
+  }
+
+  expect praised / ticks_per_second == 12 and caption(story).detail == words
+}
+
+test "a key that's held and released equally is told no fault" {
+  treasure = each(Treasure.all)
+  half = treasure.rhythm().period / 2
+  var story = story_at_rest(treasure)
+  expect advice_for(edit story, key_press(half, half), 12).all(words => words == say(:steady))
+  expect story.churn.raised().has(treasure)
+}
+
 test "three seconds each way raises the nectar within six strokes, and no fault is told" {
   var story = story_at_rest(:nectar)
   stroke = glide(0.0, 250.0, 360, :blending(100)) + glide(250.0, 0.0, 360, :blending(100))

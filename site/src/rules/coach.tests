@@ -30,6 +30,12 @@ test "advice is dropped after a rest" {
   expect coach.advice is none
 }
 
+test "advice is dropped when the hand has wandered for 31 seconds without drawing him" {
+  var coach = coach_after(needed)
+  for tick in 0..31 * ticks_per_second { coach.watch(0, -needed.draw_at(tick), needed) }
+  expect coach.advice is none
+}
+
 test "slowing into a flag isn't a rest, but stopping there is" {
   treasure = each(Treasure.all)
   played = stroke_for(treasure, each(styles), length: 92, time: 108)
