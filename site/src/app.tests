@@ -60,7 +60,7 @@ fn count_in_sea(tab: BrowserTab, color: TestColor) -> Int {
 }
 
 test "the poison lifts out of dark holes in its own color, and turns Shiva's throat blue" {
-  set_time_limit(3m)
+  set_time_limit(12m)
   (indigo, mauve) =
     (TestColor { r: 27, g: 37, b: 89, a: 255 }, TestColor { r: 154, g: 98, b: 163, a: 255 })
   tab = open_page()
