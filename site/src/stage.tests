@@ -301,7 +301,8 @@ test "the story keeps its pace on a screen that's quicker or slower than its tic
   // The key covers the poison's 170 pixels in a third of its 1.8 seconds.
   tab.key_down("left")
   wait(480ms)
-  expect color_at(tab, -560.0 - 136.0, 126.0) == bead_color
+  (near, size) = find_track(tab)
+  expect tab.color_at(css("canvas"), near.x - 136.0 * size, near.y) == bead_color
 }
 
 test "with Alt or Command, the key is left to the browser" {
