@@ -58,9 +58,7 @@ fn draw_threads(pen: Pen, story: Story, track: Track) {
 fn draw_stroke(pen: Pen, story: Story) {
   (near, far) = (point(0.0, 0.0), point(-F64(story.rhythm().length), 0.0))
   pen.bar(near, far, brass, 7.0)
-  for (end, outward) in [(near, 1.0), (far, -1.0)] {
-    pen.put(flag, end, stretch: outward)
-  }
+  for (end, outward) in [(near, 1.0), (far, -1.0)] { pen.put(flag, end, stretch: outward) }
 
   pen.put(bead, point(-to_pixels(story.churn.tug.turn), 0.0))
   if story.is_lamp_lit() {
