@@ -2,6 +2,7 @@ import test_tabs { css }
 import ./gestures { open_page }
 import ./rules/coils { Twist, coiled }
 import ./rules/plane { heading }
+import ./rules/telling { Telling }
 import ./rules/treasure { Treasure }
 import ./rules/tug { Tug, ticks_per_second }
 
@@ -24,7 +25,7 @@ test "in any window, all of a wound serpent shows wherever the pointer is" (
   hand = fit(F64(canvas.width), F64(canvas.height)).hand_at(point(F64(x), F64(y)))
   var tug = Tug()
   for _ in 0..ticks_per_second {
-    tug = tug.pulled(hand.wanted_draw(tug, Treasure.nectar.rhythm()))
+    tug = tug.pulled(hand.wanted_draw(tug, Telling.first.rhythm(:nectar)))
   }
 
   serpent = coiled(tug, twist, hand.wanted_rear())

@@ -4,12 +4,12 @@ import ./rules/story { Story }
 import ./rules/tug { longest_frame, to_seconds }
 import ./sound
 
-pub var story = Story()
+pub var story = Story(:first)
 var hand = Hand.away
 var unplayed_seconds = 0.0
 
 pub fn begin_again() {
-  @story = Story()
+  @story = Story(:first)
   @hand = :away
 }
 

@@ -6,6 +6,7 @@ import ./gestures {
   raise_by_key, stroke, wind_by_key,
 }
 import ./rules/plane { Point, point }
+import ./rules/telling { Telling }
 import ./rules/treasure { Treasure }
 
 with test_tabs
@@ -355,7 +356,7 @@ fn raise_by_finger(tab: BrowserTab, treasure: Treasure, apart: F64) -> Text {
     expect tab.color_at(css("canvas"), x, near.y - 34.0 * size) == flag_color
   }
 
-  (clue, frames) = (caption(tab)[0], treasure.milliseconds / 200)
+  (clue, frames) = (caption(tab)[0], Telling.first.milliseconds(treasure) / 200)
   tab.finger_down(css("canvas"), near.x, near.y)
   for frame in 1..=6 * frames {
     share = (1.0 - (tau * F64(frame) / F64(frames)).cos()) / 2.0

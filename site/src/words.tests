@@ -1,22 +1,25 @@
 import ./rules/hand { Hand }
 import ./rules/plane { point }
-import ./rules/playing { Stroke, Style, even_stroke, stroke_for, styles }
+import ./rules/playing { Goal, Stroke, Style, even_stroke, first, goals, stroke_for, styles }
+import ./rules/telling { Telling }
 import ./rules/tug { to_pixels }
 
 fn draw(edit story: Story, pixels: F64) { story.tick(:pointing(point(0.0, 0.0), pixels)) }
 
 // Tightening his coils is slow, so it's done once for all these tests.
-const ready_to_churn = wind_by_key()
+const first_wound = wind_by_key(:first)
+const second_wound = wind_by_key(:second)
+const third_wound = wind_by_key(:third)
 
-fn wind_by_key() -> Story {
-  var story = Story()
+fn wind_by_key(telling: Telling) -> Story {
+  var story = Story(telling)
   while story.act != :churning { story.tick(:holding_key) }
   story
 }
 
-fn story_seeking(treasure: Treasure) -> Story {
-  var story = ready_to_churn, tick = 0
-  while story.sought() != treasure {
+fn story_seeking(goal: Goal) -> Story {
+  var story = [first_wound, second_wound, third_wound][Int(goal.telling)], tick = 0
+  while story.sought() != goal.treasure {
     draw(edit story, to_pixels(story.rhythm().draw_at(tick)))
     tick += 1
   }
@@ -24,8 +27,8 @@ fn story_seeking(treasure: Treasure) -> Story {
   story
 }
 
-fn story_at_rest(treasure: Treasure) -> Story {
-  var story = story_seeking(treasure)
+fn story_at_rest(goal: Goal) -> Story {
+  var story = story_seeking(goal)
   for _ in 0..15 * ticks_per_second { draw(edit story, 0.0) }
   story
 }
@@ -42,8 +45,8 @@ fn hints(edit story: Story, played: Stroke, strokes: Int) -> List<Text> {
 }
 
 test "someone who follows the lamp is talked through three meetings" {
-  var story = story_seeking(:poison)
-  expect hints(edit story, stroke_for(:poison, :blending(0)), 7)[1..] == [
+  var story = story_seeking(first(:poison))
+  expect hints(edit story, stroke_for(first(:poison), :blending(0)), 7)[1..] == [
     "That is the rhythm. Hold it while the sea follows.",
     "The holes met. Twice more.",
     "They met again. Once more.",
@@ -52,8 +55,8 @@ test "someone who follows the lamp is talked through three meetings" {
 }
 
 test "after the poison, the lamp is lit only when five strokes haven't been enough" {
-  var story = story_seeking(:cow)
-  hurried = stroke_for(:cow, :blending(0), time: 50)
+  var story = story_seeking(first(:cow))
+  hurried = stroke_for(first(:cow), :blending(0), time: 50)
   expect hints(edit story, hurried, 4).last() == "More slowly."
   expect not story.is_lamp_lit()
   _ = hints(edit story, hurried, 1)
@@ -61,7 +64,7 @@ test "after the poison, the lamp is lit only when five strokes haven't been enou
 }
 
 test "strokes that are in time but snatched are told so" {
-  var story = story_seeking(:nectar)
+  var story = story_seeking(first(:nectar))
   for tick in 0..5 * 720 {
     draw(edit story, if tick % 720 < 360 { 600.0 } else { -600.0 })
   }
@@ -70,31 +73,31 @@ test "strokes that are in time but snatched are told so" {
 }
 
 test "an even hand that's a little short and quick raises the elephant" {
-  var story = story_at_rest(:elephant)
+  var story = story_at_rest(first(:elephant))
   expect hints(edit story, even_stroke(232, 4500), 6).has(legend(:elephant))
 }
 
 test "an even hand with the moon's stroke is asked to slow down for the cow" {
-  var story = story_at_rest(:cow)
+  var story = story_at_rest(first(:cow))
   expect hints(edit story, even_stroke(190, 2900), 12)[1..] == ["More slowly."]
   expect story.sought() == Treasure.cow
 }
 
 test "an even hand that goes half way for the nectar is asked for longer strokes" {
-  var story = story_at_rest(:nectar)
+  var story = story_at_rest(first(:nectar))
   expect hints(edit story, even_stroke(125, 6000), 12)[1..] == [say(:longer)]
   expect story.sought() == Treasure.nectar
 }
 
 test "an even hand that runs on past where he can be drawn is asked for shorter strokes" {
-  var story = story_at_rest(:nectar)
+  var story = story_at_rest(first(:nectar))
   said = hints(edit story, even_stroke(380, 6000), 12)
   expect said[1..] == ["Shorter strokes. Turn at the flags."]
 }
 
 test "strokes that are twice too slow for the conch aren't to be kept, though its holes meet once" {
-  var story = story_at_rest(:conch)
-  said = hints(edit story, stroke_for(:conch, :blending(0), time: 220), 12)
+  var story = story_at_rest(first(:conch))
+  said = hints(edit story, stroke_for(first(:conch), :blending(0), time: 220), 12)
   expect said[1] == "The holes met. Twice more." and said.last() == say(:quicker)
   expect story.sought() == Treasure.conch
 }
@@ -105,10 +108,10 @@ type Near = Int where -60 <= it <= 30
 type Far = Int where 50 <= it <= 200
 type Time = Int where 20 <= it <= 220
 
-fn Attempt.stroke(self, treasure: Treasure) -> Stroke {
+fn Attempt.stroke(self, goal: Goal) -> Stroke {
   Stroke {
-    ..stroke_for(treasure, @style, length: @far - @near, time: @time),
-    from: F64(treasure.pixels * @near) / 100.0,
+    ..stroke_for(goal, @style, length: @far - @near, time: @time),
+    from: F64(goal.treasure.pixels * @near) / 100.0,
   }
 }
 
@@ -123,12 +126,12 @@ fn Attempt.is_helped_by(self, advice: Advice) -> Bool {
   }
 }
 
-fn expect_true_advice(take story: Story, treasure: Treasure, attempt: Attempt) {
+fn expect_true_advice(take story: Story, goal: Goal, attempt: Attempt) {
   var said = List<Text>()
   for _ in 0..10 {
-    said.append(hints(edit story, attempt.stroke(treasure), 1))
+    said.append(hints(edit story, attempt.stroke(goal), 1))
     expect not said.any(words => words.contains("resting"))
-    if story.churn.raised().has(treasure) { return }
+    if story.churn.raised().has(goal.treasure) { return }
   }
 
   expect not said.any(words => words.contains("rhythm"))
@@ -140,30 +143,28 @@ fn expect_true_advice(take story: Story, treasure: Treasure, attempt: Attempt) {
 
 test "a steady hand either raises the treasure or is told a real fault" (attempt: Attempt) {
   set_time_limit(2m)
-  for treasure in Treasure.all {
-    expect_true_advice(story_at_rest(treasure), treasure, attempt)
-  }
+  for goal in goals { expect_true_advice(story_at_rest(goal), goal, attempt) }
 }
 
 test "the advice is true at the edges of what it calls the rhythm, and past each flag" {
   set_time_limit(3m)
-  treasure = each(Treasure.all)
-  story = story_at_rest(treasure)
+  goal = each(goals)
+  story = story_at_rest(goal)
   ends = [92, 93, 94, 95, 106, 107, 108, 109].map(far => (0, far))
     + [(-11, 95), (-15, 93), (-60, 100), (0, 160)]
   for style in styles {
     for (near, far) in ends {
       for time in [92, 94, 106, 107, 108] {
-        expect_true_advice(story, treasure, Attempt { style, near, far, time })
+        expect_true_advice(story, goal, Attempt { style, near, far, time })
       }
     }
   }
 }
 
 test "strokes that are just too long and slow to raise a treasure aren't called its rhythm" {
-  treasure = each(Treasure.all)
+  goal = each(goals)
   attempt = Attempt { style: :blending(0), near: 11, far: 120, time: 109 }
-  expect_true_advice(story_at_rest(treasure), treasure, attempt)
+  expect_true_advice(story_at_rest(goal), goal, attempt)
 }
 
 // Changes by a twentieth in the way that it's told, at whichever end is further from its flag.
@@ -181,14 +182,14 @@ fn Attempt.obey(edit self, words: Str) {
 
 test "a steady hand that does just what the page says is never stuck" (first: Attempt) {
   set_time_limit(3m)
-  for treasure in Treasure.all {
-    var story = story_at_rest(treasure), attempt = first
+  for goal in goals {
+    var story = story_at_rest(goal), attempt = first
     for _ in 0..70 {
-      attempt.obey(last_hint(edit story, attempt.stroke(treasure)))
-      if story.sought() != treasure { break }
+      attempt.obey(last_hint(edit story, attempt.stroke(goal)))
+      if story.sought() != goal.treasure { break }
     }
 
-    expect story.churn.raised().has(treasure)
+    expect story.churn.raised().has(goal.treasure)
   }
 }
 
@@ -198,7 +199,7 @@ fn last_hint(edit story: Story, played: Stroke) -> Text {
 }
 
 test "a lopsided hand that never rests isn't told to stop resting" {
-  var story = story_at_rest(:nectar)
+  var story = story_at_rest(first(:nectar))
   for _ in 0..5 {
     for tick in 0..120 { draw(edit story, 250.0 * F64(tick) / 120.0) }
     for tick in 0..600 { draw(edit story, 250.0 * F64(600 - tick) / 600.0) }
@@ -219,7 +220,7 @@ fn key_strokes(edit story: Story, held: Int, released: Int, strokes: Int) {
 const even_key = "More evenly. Hold the key, and release it for just as long."
 
 test "a key that's in time but lopsided is told so, and not to stop resting" {
-  var story = story_at_rest(:elephant)
+  var story = story_at_rest(first(:elephant))
   key_strokes(edit story, 65, 35, 6)
   expect caption(story).detail == even_key
 }
@@ -250,35 +251,33 @@ fn Presses.obey(edit self, words: Str) {
 }
 
 // Once the pace has been called right, doing as the page says never makes it wrong again.
-fn expect_key_is_guided(take story: Story, treasure: Treasure, take presses: Presses) {
+fn expect_key_is_guided(take story: Story, goal: Goal, take presses: Presses) {
   var had_rhythm = false
   for _ in 0..60 {
     // A stroke is timed between two far ends, so it takes two to judge a change.
     key_strokes(edit story, presses.held, presses.released, 2)
-    if story.sought() != treasure { break }
+    if story.sought() != goal.treasure { break }
     words = caption(story).detail
     if had_rhythm { expect words != say(:slower) and words != say(:quicker) }
     if words == say(:steady) { had_rhythm = true }
     presses.obey(words)
   }
 
-  expect story.churn.raised().has(treasure)
+  expect story.churn.raised().has(goal.treasure)
 }
 
 test "a key that does just what the page says is never stuck or led astray" (first: Presses) {
   set_time_limit(3m)
-  for treasure in Treasure.all {
-    expect_key_is_guided(story_at_rest(treasure), treasure, first)
-  }
+  for goal in goals { expect_key_is_guided(story_at_rest(goal), goal, first) }
 }
 
 test "nor is a key that's lopsided, at the edges of what's called the rhythm" {
   set_time_limit(2m)
-  treasure = each(Treasure.all)
-  story = story_at_rest(treasure)
+  goal = each(goals)
+  story = story_at_rest(goal)
   for time in [94, 95, 100, 106, 107] {
     for held in 30..=70 by 5 {
-      expect_key_is_guided(story, treasure, Presses { held, released: time - held })
+      expect_key_is_guided(story, goal, Presses { held, released: time - held })
     }
   }
 }
@@ -316,24 +315,24 @@ fn advice_for(edit story: Story, stroke: [Hand], times: Int) -> List<Text> {
 }
 
 // It has to be said by the end of the third stroke, and nothing else by the end of the twelfth.
-fn expect_only_advice(treasure: Treasure, stroke: [Hand], words: Str) {
-  var story = story_at_rest(treasure)
+fn expect_only_advice(goal: Goal, stroke: [Hand], words: Str) {
+  var story = story_at_rest(goal)
   expect advice_for(edit story, stroke, 3) == [words]
   expect advice_for(edit story, stroke, 9) == [words]
 }
 
 test "a pointer that snaps back and waits is told to go more smoothly, and isn't praised first" {
   out = glide(0.0, 220.0, 240, each(styles))
-  expect_only_advice(:cow, out + pointer(240, _ => 0.0), smooth_pointer)
+  expect_only_advice(first(:cow), out + pointer(240, _ => 0.0), smooth_pointer)
 }
 
 test "a pointer that's slow out and quick back is told to go more evenly, and isn't praised first" {
   stroke = glide(0.0, 250.0, 504, :blending(100)) + glide(250.0, 0.0, 216, :blending(100))
-  expect_only_advice(:nectar, stroke, even_pointer)
+  expect_only_advice(first(:nectar), stroke, even_pointer)
 }
 
 test "a key that's held for most of a stroke is told to go more evenly, and nothing else" {
-  expect_only_advice(:nectar, key_press(504, 216), even_key)
+  expect_only_advice(first(:nectar), key_press(504, 216), even_key)
 }
 
 test "a stroke that's only a little lopsided is corrected after 12 seconds of praise" {
@@ -341,7 +340,7 @@ test "a stroke that's only a little lopsided is corrected after 12 seconds of pr
     (glide(0.0, 250.0, 432, :blending(100)) + glide(250.0, 0.0, 288, :blending(100)), even_pointer),
     (key_press(453, 267), even_key),
   )
-  var story = story_at_rest(:nectar), praised = 0
+  var story = story_at_rest(first(:nectar)), praised = 0
   for tick in 0..12 * stroke.size {
     story.tick(stroke[tick % stroke.size])
     if caption(story).detail == say(:steady) { praised += 1 }
@@ -351,15 +350,15 @@ test "a stroke that's only a little lopsided is corrected after 12 seconds of pr
 }
 
 test "a key that's held and released equally is told no fault" {
-  treasure = each(Treasure.all)
-  half = treasure.rhythm().period / 2
-  var story = story_at_rest(treasure)
+  goal = each(goals)
+  half = goal.rhythm().period / 2
+  var story = story_at_rest(goal)
   expect advice_for(edit story, key_press(half, half), 12).all(words => words == say(:steady))
-  expect story.churn.raised().has(treasure)
+  expect story.churn.raised().has(goal.treasure)
 }
 
 test "three seconds each way raises the nectar within six strokes, and no fault is told" {
-  var story = story_at_rest(:nectar)
+  var story = story_at_rest(first(:nectar))
   stroke = glide(0.0, 250.0, 360, :blending(100)) + glide(250.0, 0.0, 360, :blending(100))
   expect advice_for(edit story, stroke, 6).all(words => words == say(:steady))
   expect story.churn.raised().has(:nectar)
@@ -372,28 +371,28 @@ type NearlyRight = Int where 95 <= it <= 105
 type Most = Int where 65 <= it <= 99
 
 // Its ticks out, and its ticks back.
-fn Lopsided.halves(self, treasure: Treasure) -> (Int, Int) {
-  ticks = treasure.rhythm().period * @time / 100
+fn Lopsided.halves(self, goal: Goal) -> (Int, Int) {
+  ticks = goal.rhythm().period * @time / 100
   slow = (ticks * @share).ceil_div(100)
   if @is_slow_out { (slow, ticks - slow) } else { (ticks - slow, slow) }
 }
 
-fn expect_first_advice(treasure: Treasure, stroke: [Hand], words: Str) {
-  var story = story_at_rest(treasure)
+fn expect_first_advice(goal: Goal, stroke: [Hand], words: Str) {
+  var story = story_at_rest(goal)
   said = advice_for(edit story, stroke, 5)
 
   // News of the holes can take up all of the time until they've met thrice.
-  expect said == [words] or (said.is_empty() and story.churn.raised().has(treasure))
+  expect said == [words] or (said.is_empty() and story.churn.raised().has(goal.treasure))
 }
 
 test "any pointer that goes one way for two thirds of a stroke is told so at once" (
   stroke: Lopsided,
 ) {
   set_time_limit(3m)
-  for treasure in Treasure.all {
-    ((out, back), far) = (stroke.halves(treasure), F64(treasure.pixels))
+  for goal in goals {
+    ((out, back), far) = (stroke.halves(goal), F64(goal.treasure.pixels))
     hands = glide(0.0, far, out, stroke.style) + glide(far, 0.0, back, stroke.style)
-    expect_first_advice(treasure, hands, even_pointer)
+    expect_first_advice(goal, hands, even_pointer)
   }
 }
 
@@ -401,15 +400,15 @@ test "any key that's held or released for two thirds of a stroke is told so at o
   stroke: Lopsided,
 ) {
   set_time_limit(3m)
-  for treasure in Treasure.all {
-    (held, released) = stroke.halves(treasure)
+  for goal in goals {
+    (held, released) = stroke.halves(goal)
     hands = key_press(held, released)
 
     // The key covers three strokes' lengths in a stroke's time, and up to 14 pixels is a tremor.
-    if 3 * treasure.pixels * min(held, released) > 14 * treasure.rhythm().period {
-      expect_first_advice(treasure, hands, even_key)
+    if 3 * goal.treasure.pixels * min(held, released) > 14 * goal.rhythm().period {
+      expect_first_advice(goal, hands, even_key)
     } else {
-      var story = story_at_rest(treasure)
+      var story = story_at_rest(goal)
       expect advice_for(edit story, hands, 5).is_empty()
     }
   }
@@ -422,8 +421,8 @@ type Still = Int where 33 <= it <= 70
 type Stop = Int where 0 <= it < 100
 type Stops = List<Stop> where 1 <= it.size <= 3
 
-fn Halting.hands(self, treasure: Treasure) -> List<Hand> {
-  whole = stroke_for(treasure, @style, time: @time)
+fn Halting.hands(self, goal: Goal) -> List<Hand> {
+  whole = stroke_for(goal, @style, time: @time)
   pause = (whole.ticks * @still).ceil_div(100 * @stops.size)
   moving = Stroke { ..whole, ticks: whole.ticks - pause * @stops.size }
   var hands = List<Hand>()
@@ -437,8 +436,8 @@ fn Halting.hands(self, treasure: Treasure) -> List<Hand> {
 
 test "any pointer that keeps still for a third of a stroke is told so at once" (stroke: Halting) {
   set_time_limit(3m)
-  for treasure in Treasure.all {
-    expect_first_advice(treasure, stroke.hands(treasure), smooth_pointer)
+  for goal in goals {
+    expect_first_advice(goal, stroke.hands(goal), smooth_pointer)
   }
 }
 
@@ -452,13 +451,13 @@ fn Screen.hears(self, tick: Int, pixels_at: fn(Int) -> F64) -> F64 {
   if @is_coarse { 2.0 * (pixels / 2.0).round() } else { pixels }
 }
 
-fn expect_never_called_uneven(treasure: Treasure, style: Style, screen: Screen, start: Int) {
-  exact = stroke_for(treasure, style)
+fn expect_never_called_uneven(goal: Goal, style: Style, screen: Screen, start: Int) {
+  exact = stroke_for(goal, style)
   hands = pointer(12 * exact.ticks, tick => {
     screen.hears(tick, heard => exact.pixels_at((heard + start) % exact.ticks))
   })
 
-  var stirred = story_seeking(treasure), rested = story_at_rest(treasure)
+  var stirred = story_seeking(goal), rested = story_at_rest(goal)
   said = advice_for(edit stirred, hands, 1) + advice_for(edit rested, hands, 1)
   expect not said.has(even_pointer) and not said.has(smooth_pointer)
 }
@@ -469,18 +468,33 @@ test "a hand that keeps the exact rhythm is never called uneven, from any start 
   start: u16,
 ) {
   set_time_limit(3m)
-  for treasure in Treasure.all { expect_never_called_uneven(treasure, style, screen, start) }
+  for goal in goals { expect_never_called_uneven(goal, style, screen, start) }
 }
 
 test "nor is the lamp's hand for the conch, which a slow phone hears stop at each flag" {
   screen = Screen { frames_a_second: 15, is_coarse: true }
-  expect_never_called_uneven(:conch, :blending(0), screen, each(0..8))
+  expect_never_called_uneven(first(:conch), :blending(0), screen, each(0..8))
 }
 
 test "strokes of 16 seconds are told to go more quickly, until the hand rests" {
-  var story = story_at_rest(:nectar)
+  var story = story_at_rest(first(:nectar))
   slow = Stroke { length: 250.0, ticks: 16 * ticks_per_second, style: :blending(0) }
   expect hints(edit story, slow, 3).last() == "More quickly."
   for _ in 0..15 * ticks_per_second { draw(edit story, 0.0) }
   expect caption(story).detail == "Go from flag to flag, and watch the holes."
+}
+
+test "the second telling's tree wants 3.2 seconds, and not the first's 2.3" {
+  var story = story_seeking(Goal { telling: :second, treasure: :tree })
+  expect hints(edit story, even_stroke(250, 2300), 12).last() == "More slowly."
+  expect story.sought() == Treasure.tree
+  for _ in 0..15 * ticks_per_second { draw(edit story, 0.0) }
+  expect hints(edit story, even_stroke(250, 3200), 6).has(legend(:tree))
+}
+
+test "the third telling's nectar wants 4.4 seconds, and not the first's 6" {
+  var story = story_seeking(Goal { telling: :third, treasure: :nectar })
+  expect hints(edit story, even_stroke(250, 6000), 12).last() == "More quickly."
+  expect story.sought() == Treasure.nectar
+  expect hints(edit story, even_stroke(250, 4400), 6).has(legend(:nectar))
 }

@@ -1,7 +1,8 @@
 // The churning: the tug turns the mountain, the mountain stirs the sea, and each time that the
 // rings' holes meet, the treasure that they picture comes a step closer to lifting out.
-import ./rhythm { Manner }
+import ./rhythm { Manner, Rhythm }
 import ./sea { Sea }
+import ./telling { Telling }
 import ./treasure { Treasure }
 import ./tug { Tug, pixel, ticks_per_second }
 
@@ -26,6 +27,7 @@ pub fn Cut.distance_from(self, milk: Sea) -> Int {
 }
 
 pub type Churn {
+  pub readonly telling: Telling,
   pub readonly tug: Tug,
   pub readonly sea: Sea,
   // The cut of the treasure that's sought.
@@ -34,15 +36,26 @@ pub type Churn {
   pub readonly ticks_since_meeting: Int,
 }
   claim 0 <= @meetings <= all_meetings and @ticks_since_meeting >= 0
-  claim if treasure_after(@meetings) is some(treasure) { @cut == cut_for(treasure) }
+  claim if treasure_after(@telling, @meetings) is some(treasure) {
+    @cut == cut_for(@telling, treasure)
+  }
 
-pub fn Churn.new() -> Churn {
-  claim result.meetings == 0
+pub fn Churn.new(telling: Telling) -> Churn {
+  claim result.telling == telling and result.meetings == 0
 
-  Churn { tug: Tug(), sea: Sea.still(), cut: cut_for(:poison), meetings: 0, ticks_since_meeting: 0 }
+  Churn {
+    telling,
+    tug: Tug(),
+    sea: Sea.still(),
+    cut: cut_for(telling, :poison),
+    meetings: 0,
+    ticks_since_meeting: 0,
+  }
 }
 
-pub fn treasure_after(meetings: Int) -> Treasure? { Treasure.all.get(meetings / meetings_to_raise) }
+pub fn treasure_after(telling: Telling, meetings: Int) -> Treasure? {
+  telling.order().get(meetings / meetings_to_raise)
+}
 
 // The treasures that have left the sea, including one that's still rising.
 pub fn Churn.raised(self) -> List<Treasure> {
@@ -55,26 +68,27 @@ pub fn Churn.raised(self) -> List<Treasure> {
 
   // Each takes three meetings, and keeps its place as the others are added.
   claim 3 * result.size <= @meetings < 3 * (result.size + 1)
-  claim every place, treasure in result { Int(treasure) == place }
+  claim every place, treasure in result { treasure == @telling.order()[place] }
 
-  Treasure.all[..@meetings / meetings_to_raise]
+  @telling.order()[..@meetings / meetings_to_raise]
 }
 
 pub fn Churn.phase(self) -> Phase {
   // What's shown agrees with what's been raised, and the holes are cut for what's sought.
   claim match result {
-    :seeking(treasure) => Int(treasure) == @raised().size and @cut == cut_for(treasure)
+    :seeking(treasure) =>
+      treasure == @telling.order()[@raised().size] and @cut == cut_for(@telling, treasure)
     :rising(treasure) => @raised().last() == some(treasure)
     :finished => @raised().size == Treasure.all.size
   }
 
   if @rising() is some(treasure) { return :rising(treasure) }
-  if treasure_after(@meetings) is some(treasure) { :seeking(treasure) } else { :finished }
+  if treasure_after(@telling, @meetings) is some(treasure) { :seeking(treasure) } else { :finished }
 }
 
 fn Churn.rising(self) -> Treasure? {
   if @meetings == 0 or @meetings % meetings_to_raise != 0 { return none }
-  treasure = try treasure_after(@meetings - 1)
+  treasure = try treasure_after(@telling, @meetings - 1)
   if @ticks_since_meeting < treasure.rising_ticks() { treasure } else { none }
 }
 
@@ -83,11 +97,13 @@ pub fn Churn.is_lined_up(self) -> Bool { @cut.distance_from(@sea) <= tolerance }
 // The holes stay together for several ticks, and that's only one meeting.
 fn Churn.awaits_meeting(self) -> Bool {
   :seeking(treasure) = @phase() else return false
-  @ticks_since_meeting >= treasure.rhythm().period / 2
+  @ticks_since_meeting >= @telling.rhythm(treasure).period / 2
 }
 
 // The churning one tick later, when the hand asks for Vasuki to be drawn out by `wanted`.
 pub fn Churn.after_tick(self, wanted: Int) -> Churn {
+  claim result.telling == @telling
+
   // Only the serpent turns the mountain, and only the mountain stirs the sea.
   claim result.tug == @tug.pulled(wanted)
   claim result.sea == @sea.stirred(result.tug.turn - @tug.turn)
@@ -102,8 +118,8 @@ pub fn Churn.after_tick(self, wanted: Int) -> Churn {
   claim result.ticks_since_meeting
     == if result.meetings > @meetings { 0 } else { @ticks_since_meeting + 1 }
   claim if result.meetings > @meetings {
-    treasure_after(@meetings) is some(treasure)
-      and @ticks_since_meeting + 1 >= treasure.rhythm().period / 2
+    treasure_after(@telling, @meetings) is some(treasure)
+      and @ticks_since_meeting + 1 >= @telling.rhythm(treasure).period / 2
   }
 
   // No stroke cuts a rising short, so Shiva always has time to drink the poison.
@@ -112,7 +128,8 @@ pub fn Churn.after_tick(self, wanted: Int) -> Churn {
   }
 
   // At any other time, holes that have lined up are counted.
-  claim if @phase() is :seeking(treasure) and @ticks_since_meeting >= treasure.rhythm().period / 2 {
+  claim if @phase() is :seeking(treasure)
+      and @ticks_since_meeting >= @telling.rhythm(treasure).period / 2 {
     (result.meetings > @meetings) == (@cut.distance_from(result.sea) <= tolerance)
   }
 
@@ -131,8 +148,8 @@ fn Churn.after_meeting(self) -> Churn {
   proved require @meetings < all_meetings
 
   meetings = @meetings + 1
-  cut = match treasure_after(meetings) {
-    some(treasure) if meetings % meetings_to_raise == 0 => cut_for(treasure)
+  cut = match treasure_after(@telling, meetings) {
+    some(treasure) if meetings % meetings_to_raise == 0 => cut_for(@telling, treasure)
     else => @cut
   }
 
@@ -141,17 +158,18 @@ fn Churn.after_meeting(self) -> Churn {
 
 // A treasure is cut out of the rings as they lie at the far end of a stroke, once they have settled
 // into its rhythm. That's why keeping the rhythm brings its holes back together.
-pub fn cut_for(treasure: Treasure) -> Cut {
+pub fn cut_for(telling: Telling, treasure: Treasure) -> Cut {
+  rhythm = telling.rhythm(treasure)
   Cut {
-    slowing: rehearse(treasure, :slowing, ticks_to_cut(treasure, :slowing)).1,
-    even: rehearse(treasure, :even, ticks_to_cut(treasure, :even)).1,
+    slowing: rehearse(rhythm, :slowing, ticks_to_cut(telling, treasure, :slowing)).1,
+    even: rehearse(rhythm, :even, ticks_to_cut(telling, treasure, :even)).1,
   }
 }
 
-pub fn ticks_to_cut(treasure: Treasure, manner: Manner) -> Int {
+pub fn ticks_to_cut(telling: Telling, treasure: Treasure, manner: Manner) -> Int {
   claim settling_ticks <= result < 59 * ticks_per_second
 
-  period = treasure.rhythm().period
+  period = telling.rhythm(treasure).period
   far_end = settling_ticks.ceil_div(period) * period + period / 2
 
   // Until an even hand turns, the sea can't tell it from the middle of a much slower stroke. So its
@@ -159,17 +177,17 @@ pub fn ticks_to_cut(treasure: Treasure, manner: Manner) -> Int {
   if manner == :even { far_end + period / 30 } else { far_end }
 }
 
-// The tug and the sea after a treasure's rhythm has been kept for a time, starting from rest.
-fn rehearse(treasure: Treasure, manner: Manner, ticks: Int) -> (Tug, Sea) {
+// The tug and the sea after a rhythm has been kept for a time, starting from rest.
+fn rehearse(rhythm: Rhythm, manner: Manner, ticks: Int) -> (Tug, Sea) {
   require ticks >= 0
 
-  claim result == rehearsed(treasure, manner, ticks)
+  claim result == rehearsed(rhythm, manner, ticks)
 
   var serpent = Tug(), milk = Sea.still()
   for tick in 0..ticks {
-    invariant (serpent, milk) == rehearsed(treasure, manner, tick)
+    invariant (serpent, milk) == rehearsed(rhythm, manner, tick)
 
-    pulled = serpent.pulled(treasure.rhythm().draw_at(tick, manner: manner))
+    pulled = serpent.pulled(rhythm.draw_at(tick, manner: manner))
     milk = milk.stirred(pulled.turn - serpent.turn)
     serpent = pulled
   }
@@ -178,9 +196,9 @@ fn rehearse(treasure: Treasure, manner: Manner, ticks: Int) -> (Tug, Sea) {
 }
 
 // This says the same as `rehearse`, a tick at a time, in a form that a proof can follow.
-pub spec fn rehearsed(treasure: Treasure, manner: Manner, ticks: Int) -> (Tug, Sea) {
+pub spec fn rehearsed(rhythm: Rhythm, manner: Manner, ticks: Int) -> (Tug, Sea) {
   if ticks <= 0 or ticks > Int.max_value() { return (Tug(), Sea.still()) }
-  (serpent, milk) = rehearsed(treasure, manner, ticks - 1)
-  pulled = serpent.pulled(treasure.rhythm().draw_at(ticks - 1, manner: manner))
+  (serpent, milk) = rehearsed(rhythm, manner, ticks - 1)
+  pulled = serpent.pulled(rhythm.draw_at(ticks - 1, manner: manner))
   (pulled, milk.stirred(pulled.turn - serpent.turn))
 }

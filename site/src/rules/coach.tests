@@ -1,6 +1,5 @@
-import ./playing { Percent, Stroke, Style, seeking, stroke_for, styles }
+import ./playing { Goal, Percent, Stroke, Style, goals, seeking, stroke_for, styles }
 import ./rhythm { rhythm }
-import ./treasure { Treasure }
 
 const needed = rhythm(200, 3000)
 
@@ -37,31 +36,31 @@ test "advice is dropped when the hand has wandered for 31 seconds without drawin
 }
 
 test "slowing into a flag isn't a rest, but stopping there is" {
-  treasure = each(Treasure.all)
-  played = stroke_for(treasure, each(styles), length: 92, time: 108)
+  goal = each(goals)
+  played = stroke_for(goal, each(styles), length: 92, time: 108)
   var coach = Coach(0)
   for tick in 0..3 * played.ticks {
     draw = (played.pixels_at(tick % played.ticks) * F64(pixel)).to_int_clamped()
-    coach.watch(draw, draw, treasure.rhythm())
+    coach.watch(draw, draw, goal.rhythm())
   }
 
-  expect not coach.has_rested(treasure.rhythm())
-  for _ in 0..played.ticks / 6 { coach.watch(0, 0, treasure.rhythm()) }
-  expect coach.has_rested(treasure.rhythm())
+  expect not coach.has_rested(goal.rhythm())
+  for _ in 0..played.ticks / 6 { coach.watch(0, 0, goal.rhythm()) }
+  expect coach.has_rested(goal.rhythm())
 }
 
 test "a hand that knows nothing but the advice finds every treasure" {
-  treasure = each(Treasure.all)
+  goal = each(goals)
   var length = each(60, 260), milliseconds = each(900, 8000)
-  var churn = seeking(treasure), coach = Coach(0)
+  var churn = seeking(goal), coach = Coach(0)
   for _ in 0..50 {
     played = rhythm(length, milliseconds)
     for tick in 0..played.period {
       churn = churn.after_tick(played.draw_at(tick))
-      coach.watch(churn.tug.turn, played.draw_at(tick), treasure.rhythm())
+      coach.watch(churn.tug.turn, played.draw_at(tick), goal.rhythm())
     }
 
-    if churn.raised().has(treasure) { break }
+    if churn.raised().has(goal.treasure) { break }
     match coach.advice else Advice.steady {
       :longer => length += length / 10
       :shorter => length -= length / 10
@@ -72,52 +71,60 @@ test "a hand that knows nothing but the advice finds every treasure" {
     }
   }
 
-  expect churn.raised().has(treasure)
+  expect churn.raised().has(goal.treasure)
 }
 
-fn Coach.watch_stroke(edit self, played: Stroke, from: Int, to: Int, treasure: Treasure) {
+fn Coach.watch_stroke(edit self, played: Stroke, from: Int, to: Int, goal: Goal) {
   for tick in from..to {
     draw = (played.pixels_at(tick % played.ticks) * F64(pixel)).to_int_clamped()
-    @watch(draw, draw, treasure.rhythm())
+    @watch(draw, draw, goal.rhythm())
   }
 }
 
 type SlowTicks = Int where 7 * ticks_per_second <= it <= 30 * ticks_per_second
 
 test "any unbroken stroke of up to 30 seconds is judged, and its advice stays through the next" (
-  treasure: Treasure,
+  goal: Goal,
   style: Style,
   ticks: SlowTicks,
 ) {
-  played = Stroke { ..stroke_for(treasure, style), ticks }
+  played = Stroke { ..stroke_for(goal, style), ticks }
+
+  // Seven seconds is too slow for everything but the second telling's nectar, which takes 7.6.
+  expected: Advice = match 100 * ticks / goal.rhythm().period {
+    107.. => :quicker
+    94..107 => :steady
+    else => :slower
+  }
+
   var coach = Coach(0)
-  coach.watch_stroke(played, 0, 2 * ticks, treasure)
+  coach.watch_stroke(played, 0, 2 * ticks, goal)
   for tick in 0..ticks {
-    coach.watch_stroke(played, tick, tick + 1, treasure)
-    expect coach.advice == some(Advice.quicker)
+    coach.watch_stroke(played, tick, tick + 1, goal)
+    expect coach.advice == some(expected)
   }
 }
 
 type RestTicks = Int where 14 * ticks_per_second <= it <= 40 * ticks_per_second
 
 test "a rest of 14 seconds, at any point of a stroke, ends the advice and isn't judged" (
-  treasure: Treasure,
+  goal: Goal,
   style: Style,
   share: Percent,
   rest: RestTicks,
 ) {
-  played = stroke_for(treasure, style)
+  played = stroke_for(goal, style)
   stop = played.ticks * (200 + share) / 100
   var coach = Coach(0)
-  coach.watch_stroke(played, 0, stop + 1, treasure)
+  coach.watch_stroke(played, 0, stop + 1, goal)
   for tick in 0..rest {
     if tick < 13 * ticks_per_second { expect coach.advice == some(Advice.steady) }
-    coach.watch_stroke(played, stop, stop + 1, treasure)
+    coach.watch_stroke(played, stop, stop + 1, goal)
   }
 
   expect coach.advice is none
   for tick in stop..stop + 3 * played.ticks {
-    coach.watch_stroke(played, tick, tick + 1, treasure)
+    coach.watch_stroke(played, tick, tick + 1, goal)
     expect coach.advice is none | some(:steady)
   }
 

@@ -1,6 +1,7 @@
 // Where the holes are drawn.
 import ./churn { Churn, cut_for, tolerance }
 import ./sea { Sea, ring_count }
+import ./telling { Telling }
 import ./treasure { Treasure }
 
 // How far each ring's holes are from their place in the picture. No hand is exact, so as they come
@@ -26,5 +27,5 @@ pub fn offsets(churn: Churn) -> List<Int> {
 }
 
 test "no treasure's holes are in line while the sea is still" {
-  expect cut_for(each(Treasure.all)).distance_from(Sea.still()) > 3 * tolerance
+  expect cut_for(each(Telling.all), each(Treasure.all)).distance_from(Sea.still()) > 3 * tolerance
 }

@@ -4,8 +4,19 @@ import ./churn { Churn }
 import ./plane { mix }
 import ./rhythm { Rhythm }
 import ./serpent { Serpent }
+import ./telling { Telling }
 import ./treasure { Treasure }
 import ./tug { pixel }
+
+// A treasure, as it's sought in one telling.
+pub data Goal { telling: Telling, treasure: Treasure }
+
+pub const goals: List<Goal> =
+  Telling.all.flat_map(telling => telling.order().map(treasure => Goal { telling, treasure }))
+
+pub fn first(treasure: Treasure) -> Goal { Goal { telling: :first, treasure } }
+
+pub fn Goal.rhythm(self) -> Rhythm { @telling.rhythm(@treasure) }
 
 pub fn after_strokes(take churn: Churn, rhythm: Rhythm, strokes: Int) -> Churn {
   for tick in 0..strokes * rhythm.period { churn = churn.after_tick(rhythm.draw_at(tick)) }
@@ -30,10 +41,10 @@ pub fn even_stroke(length: Int, milliseconds: Int) -> Stroke {
 }
 
 // `length` and `time` are percentages of what the treasure asks for.
-pub fn stroke_for(treasure: Treasure, style: Style, length: Int = 100, time: Int = 100) -> Stroke {
+pub fn stroke_for(goal: Goal, style: Style, length: Int = 100, time: Int = 100) -> Stroke {
   Stroke {
-    length: F64(treasure.pixels * length) / 100.0,
-    ticks: (treasure.rhythm().period * time + 50) / 100,
+    length: F64(goal.treasure.pixels * length) / 100.0,
+    ticks: (goal.rhythm().period * time + 50) / 100,
     style,
   }
 }
@@ -61,29 +72,29 @@ fn Style.way_out(self, time: F64) -> F64 {
   }
 }
 
-pub fn raises(treasure: Treasure, strokes: [Stroke]) -> Bool {
-  var churn = seeking(treasure)
+pub fn raises(goal: Goal, strokes: [Stroke]) -> Bool {
+  var churn = seeking(goal)
   for stroke in strokes {
     for tick in 0..stroke.ticks {
       churn = churn.after_tick((stroke.pixels_at(tick) * F64(pixel)).to_int_clamped())
     }
   }
 
-  churn.raised().has(treasure)
+  churn.raised().has(goal.treasure)
 }
 
 // A churning in which the search for this treasure has just begun.
-pub fn seeking(treasure: Treasure) -> Churn {
-  var churn = Churn()
+pub fn seeking(goal: Goal) -> Churn {
+  var churn = Churn(goal.telling)
   for tick in 0..100_000 {
     match churn.phase() {
-      :seeking(sought) if sought == treasure => return churn
-      :seeking(sought) => churn = churn.after_tick(sought.rhythm().draw_at(tick))
+      :seeking(sought) if sought == goal.treasure => return churn
+      :seeking(sought) => churn = churn.after_tick(goal.telling.rhythm(sought).draw_at(tick))
       else => churn = churn.after_tick(0)
     }
   }
 
-  panic("the {treasure.name} was never reached")
+  panic("the {goal.treasure.name} was never reached")
 }
 
 // Whether he has all of his 127 links, and each is 20 pixels long.

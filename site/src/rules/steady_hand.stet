@@ -10,6 +10,7 @@ import ./plane { Point }
 import ./rhythm { Manner }
 import ./sea { Sea, ring_count, widest_turn }
 import ./story { Story }
+import ./telling { Telling }
 import ./treasure { Treasure }
 import ./tug { fastest_draw, fastest_haul, longest_draw, pixel, ticks_per_second }
 
@@ -24,6 +25,7 @@ fn Game.play(edit self, hand: Hand) {
 }
 
 fn Game.meetings(self) -> Int { @story.churn.meetings }
+fn Game.telling(self) -> Telling { @story.churn.telling }
 
 // A pointer that asks for this draw. It aims at the middle of a unit, so rounding can't lose one.
 fn pointer_for(wanted: Int) -> Hand {
@@ -79,7 +81,7 @@ fn make_holes_meet(edit game: Game, manner: Manner) {
 
   meetings = game.meetings()
   let_go(edit game)
-  if game.meetings() == meetings and treasure_after(meetings) is some(treasure) {
+  if game.meetings() == meetings and treasure_after(game.telling(), meetings) is some(treasure) {
     keep_rhythm(edit game, treasure, manner)
   }
 }
@@ -105,25 +107,23 @@ fn let_go(edit game: Game) {
 // Strokes until the holes meet.
 fn keep_rhythm(edit game: Game, treasure: Treasure, manner: Manner) {
   proved require game.story.act == :churning and game.story.churn.tug.turn == 0
-  proved require treasure_after(game.meetings()) == some(treasure)
+  proved require treasure_after(game.telling(), game.meetings()) == some(treasure)
 
   claim game.story.act == :churning and game.meetings() == old game.meetings() + 1
   claim game.ticks - old game.ticks < 59 * ticks_per_second
 
-  meetings = game.meetings()
-  for tick in 0..ticks_to_cut(treasure, manner) {
+  (telling, meetings) = (game.telling(), game.meetings())
+  rhythm = telling.rhythm(treasure)
+  for tick in 0..ticks_to_cut(telling, treasure, manner) {
     invariant game.story.act == :churning and game.ticks == old game.ticks + tick
+    invariant game.telling() == telling
     invariant game.meetings() == meetings and game.story.churn.ticks_since_meeting >= tick
-    invariant game.story.churn.tug == rehearsed(treasure, manner, tick).0
-    invariant are_close(
-      game.story.churn.sea,
-      rehearsed(treasure, manner, tick).1,
-      slack_after(tick),
-    )
+    invariant game.story.churn.tug == rehearsed(rhythm, manner, tick).0
+    invariant are_close(game.story.churn.sea, rehearsed(rhythm, manner, tick).1, slack_after(tick))
     invariant tick < settling_ticks or not game.story.churn.is_lined_up()
 
     spec before = game.story.churn
-    wanted = treasure.rhythm().draw_at(tick, manner: manner)
+    wanted = rhythm.draw_at(tick, manner: manner)
     game.play(pointer_for(wanted))
     if game.meetings() > meetings { return }
 
@@ -131,13 +131,13 @@ fn keep_rhythm(edit game: Game, treasure: Treasure, manner: Manner) {
     prove game.story.churn.tug == before.tug.pulled(wanted)
     proof seas_draw_together(
       before.sea,
-      rehearsed(treasure, manner, tick).1,
+      rehearsed(rhythm, manner, tick).1,
       game.story.churn.tug.turn - before.tug.turn,
       slack_after(tick),
     )
   }
 
-  proof slack_runs_out(ticks_to_cut(treasure, manner))
+  proof slack_runs_out(ticks_to_cut(telling, treasure, manner))
 }
 
 // A difference between two seas travels outward, so each ring is allowed more than the last.

@@ -8,6 +8,7 @@ import ./plane { ease, mix }
 import ./rhythm { Rhythm }
 import ./sea { Sea }
 import ./serpent { Serpent }
+import ./telling { Telling }
 import ./treasure { Treasure }
 import ./tug { ticks_per_second }
 import ./winding { Winding }
@@ -36,10 +37,16 @@ pub type Story {
   // The coils grip it only once he's been led round it.
   claim @act == :leading or @winding.is_wound()
 
-pub fn Story.new() -> Story {
-  claim result.act == :leading
+pub fn Story.new(telling: Telling) -> Story {
+  claim result.act == :leading and result.churn.telling == telling
 
-  Story { act: :leading, winding: Winding(), churn: Churn(), coach: Coach(0), rear: resting_rear }
+  Story {
+    act: :leading,
+    winding: Winding(),
+    churn: Churn(telling),
+    coach: Coach(0),
+    rear: resting_rear,
+  }
 }
 
 pub fn Story.tick(edit self, hand: Hand) {
@@ -117,7 +124,7 @@ pub fn Story.sought(self) -> Treasure? {
 
 // The rhythm of the treasure that's sought next. After the last, any gentle one will do.
 pub fn Story.rhythm(self) -> Rhythm {
-  (treasure_after(@churn.meetings) else Treasure.moon).rhythm()
+  @churn.telling.rhythm(treasure_after(@churn.telling, @churn.meetings) else Treasure.moon)
 }
 
 // A lamp shows the pace of the first treasure, and of any other that's proving hard to find.

@@ -9,15 +9,15 @@ fn Story.play(edit self, hand: Hand, ticks: Int) {
   for _ in 0..ticks { @tick(hand) }
 }
 
-fn ready_to_churn() -> Story {
-  var story = Story()
+fn ready_to_churn(telling: Telling = :first) -> Story {
+  var story = Story(telling)
   while story.act != :churning { story.tick(:holding_key) }
   story
 }
 
 // Plays until the churning begins, and checks his pose after every tick.
 fn wind_smoothly(hand_at: fn(Int) -> Hand) -> Story {
-  var story = Story(), pose = story.serpent()
+  var story = Story(:first), pose = story.serpent()
   for tick in 0..120 * ticks_per_second {
     story.tick(hand_at(tick))
     before = replace(edit pose, story.serpent())
@@ -107,7 +107,7 @@ fn expect_no_blink_as_coils_tighten(take story: Story) {
 
 // The pointer darts about at random, within `radius` of the mountain, until he's wound.
 fn wound_wildly(twist: Twist, radius: Int, seed: Int) -> Story {
-  var story = Story(), rng = random.new(seed), turns = 0.0
+  var story = Story(:first), rng = random.new(seed), turns = 0.0
   loop {
     turns += F64(rng.below(61) - 15) / 100.0
     hand = pointing_round(twist, turns, F64(rng.below(radius)))
@@ -130,7 +130,7 @@ test "no link blinks after any wild winding" (twist: Twist, radius: Sweep, seed:
 }
 
 test "the key finishes a winding that a pointer began clockwise" {
-  var story = Story()
+  var story = Story(:first)
   for tick in 0..400 {
     story.tick(pointing_round(:clockwise, F64(tick) / 240.0, 300.0))
   }
@@ -141,7 +141,7 @@ test "the key finishes a winding that a pointer began clockwise" {
 
 test "wherever a pointer has left him, the key goes on from there" (twist: Twist, darts: Darts) {
   set_time_limit(2m)
-  var story = Story()
+  var story = Story(:first)
   for hand in darting(twist, darts).0 {
     if story.act == :leading { story.tick(hand) }
   }
@@ -174,7 +174,7 @@ test "his head rises and falls with the pointer, without turning the mountain" {
 }
 
 test "one key, pressed and let go in time, raises every treasure within five minutes" {
-  var story = ready_to_churn()
+  var story = ready_to_churn(telling: each(Telling.all))
   for tick in 0..300 * ticks_per_second {
     period = story.rhythm().period
     story.tick(if tick % period < period / 2 { :holding_key } else { :released_key })
