@@ -1,24 +1,23 @@
 import ./rules/hand { Hand }
 import ./rules/plane { point }
 import ./rules/playing { Goal, Stroke, Style, even_stroke, first, goals, stroke_for, styles }
+import ./rules/progress { Progress }
 import ./rules/telling { Telling }
 import ./rules/tug { to_pixels }
 
 fn draw(edit story: Story, pixels: F64) { story.tick(:pointing(point(0.0, 0.0), pixels)) }
 
-// Tightening his coils is slow, so it's done once for all these tests.
-const first_wound = wind_by_key(:first)
-const second_wound = wind_by_key(:second)
-const third_wound = wind_by_key(:third)
-
-fn wind_by_key(telling: Telling) -> Story {
-  var story = Story(telling)
-  while story.act != :churning { story.tick(:holding_key) }
-  story
+fn returning(telling: Telling, meetings: Int) -> Story {
+  Story.resumed(Progress { telling, twist: :counterclockwise, meetings, is_rising: false })
 }
 
+fn meetings_before(goal: Goal) -> Int {
+  meetings_to_raise * (goal.telling.order().find(goal.treasure) else panic("it's in every telling"))
+}
+
+// The treasure before it has just been raised, and the sea is still stirred.
 fn story_seeking(goal: Goal) -> Story {
-  var story = [first_wound, second_wound, third_wound][Int(goal.telling)], tick = 0
+  var story = returning(goal.telling, max(meetings_before(goal) - meetings_to_raise, 0)), tick = 0
   while story.sought() != goal.treasure {
     draw(edit story, to_pixels(story.rhythm().draw_at(tick)))
     tick += 1
@@ -28,7 +27,7 @@ fn story_seeking(goal: Goal) -> Story {
 }
 
 fn story_at_rest(goal: Goal) -> Story {
-  var story = story_seeking(goal)
+  var story = returning(goal.telling, meetings_before(goal))
   for _ in 0..15 * ticks_per_second { draw(edit story, 0.0) }
   story
 }
@@ -497,4 +496,14 @@ test "the third telling's nectar wants 4.4 seconds, and not the first's 6" {
   expect hints(edit story, even_stroke(250, 6000), 12).last() == "More quickly."
   expect story.sought() == Treasure.nectar
   expect hints(edit story, even_stroke(250, 4400), 6).has(legend(:nectar))
+}
+
+test "a return brings no news of a meeting, and then a steady hand is told no fault" {
+  set_time_limit(2m)
+  (goal, met) = (each(goals), each(0..meetings_to_raise))
+  var story = returning(goal.telling, meetings_before(goal) + met)
+  expect hint(story).contains(if goal.treasure == :poison { "lamp" } else { "watch the holes" })
+  exact = stroke_for(goal, :blending(each(0, 100)))
+  said = advice_for(edit story, pointer(exact.ticks, tick => exact.pixels_at(tick)), 6)
+  expect said.all(words => words == say(:steady)) and story.churn.raised().has(goal.treasure)
 }

@@ -15,6 +15,9 @@ pub const tolerance = 38 * pixel
 // After this many ticks of the same strokes, the sea has forgotten whatever came before them.
 pub const settling_ticks = 6000
 
+// A meeting that was this many ticks ago is no longer news, and any rising that it began is over.
+const long_ago = 60 * ticks_per_second
+
 pub type Phase = seeking(Treasure) | rising(Treasure) | finished
 
 // How the rings lie when their holes make a treasure's picture. The same rhythm leaves them in
@@ -50,6 +53,20 @@ pub fn Churn.new(telling: Telling) -> Churn {
     cut: cut_for(telling, :poison),
     meetings: 0,
     ticks_since_meeting: 0,
+  }
+}
+
+// The churning as it's found on a return: he's at rest, and the sea is still.
+pub fn Churn.resumed(telling: Telling, meetings: Int, is_rising: Bool) -> Churn {
+  require 0 <= meetings <= all_meetings
+
+  Churn {
+    telling,
+    tug: Tug(),
+    sea: Sea.still(),
+    cut: cut_for(telling, treasure_after(telling, meetings) else Treasure.nectar),
+    meetings,
+    ticks_since_meeting: if is_rising { 0 } else { long_ago },
   }
 }
 

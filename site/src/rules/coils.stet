@@ -1,5 +1,6 @@
 // Vasuki's pose while he churns: his neck out to the left, two coils round the mountain, and his
 // tail out to the right.
+import json { Json }
 import math { pi, tau }
 import ./plane { Point, ease, heading, mix, point }
 import ./serpent { Place, Serpent, coil_radius, waist }
@@ -10,6 +11,8 @@ pub table Twist    | sign: F64 {
   clockwise        | 1.0
   counterclockwise | -1.0
 }
+
+pub Twist is Json
 
 // The height at which both teams hold him.
 pub const grip_level = -102.0

@@ -5,12 +5,13 @@ import ./coach { Coach }
 import ./coils { Twist, coiled }
 import ./hand { Hand, resting_rear }
 import ./plane { ease, mix }
+import ./progress { Progress, start_of }
 import ./rhythm { Rhythm }
 import ./sea { Sea }
 import ./serpent { Serpent }
 import ./telling { Telling }
 import ./treasure { Treasure }
-import ./tug { ticks_per_second }
+import ./tug { Tug, ticks_per_second }
 import ./winding { Winding }
 
 const tightening_ticks = 3 * ticks_per_second
@@ -38,7 +39,7 @@ pub type Story {
   claim @act == :leading or @winding.is_wound()
 
 pub fn Story.new(telling: Telling) -> Story {
-  claim result.act == :leading and result.churn.telling == telling
+  claim result.act == :leading and result.progress() == start_of(telling)
 
   Story {
     act: :leading,
@@ -46,6 +47,36 @@ pub fn Story.new(telling: Telling) -> Story {
     churn: Churn(telling),
     coach: Coach(0),
     rear: resting_rear,
+  }
+}
+
+// The story as it's found on a return.
+pub fn Story.resumed(kept: Progress) -> Story {
+  // Leaving and returning wins nothing, and loses nothing.
+  claim result.progress() == kept
+  claim result.act == (if kept.twist is none { Act.leading } else { Act.churning })
+  claim result.churn.tug == Tug() and result.churn.sea == Sea.still()
+
+  // A rising that was cut short plays from its start, and the strokes and the advice start afresh.
+  claim if kept.is_rising { result.churn.ticks_since_meeting == 0 }
+  claim result.coach.strokes == 0 and result.coach.advice is none
+
+  twist = kept.twist else return Story(kept.telling)
+  Story {
+    act: :churning,
+    winding: Winding.wound(twist),
+    churn: Churn.resumed(kept.telling, kept.meetings, kept.is_rising),
+    coach: Coach(0),
+    rear: resting_rear,
+  }
+}
+
+pub fn Story.progress(self) -> Progress {
+  Progress {
+    telling: @churn.telling,
+    twist: if @act == :churning { @winding.twist() } else { none },
+    meetings: @churn.meetings,
+    is_rising: @churn.phase() is :rising(_),
   }
 }
 

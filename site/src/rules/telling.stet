@@ -1,8 +1,10 @@
 // The story is told three times, and each telling has its own order and its own paces.
+import json { Json }
 import ./rhythm { Rhythm, rhythm }
 import ./treasure { Treasure }
 
 pub type Telling = first | second | third
+pub Telling is Json
 
 pub table Telling.next(self) -> Telling? {
   :first  => Telling.second

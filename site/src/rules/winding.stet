@@ -34,6 +34,14 @@ pub fn Winding.new() -> Winding {
   Winding { direction: -pi / 2.0, trail }
 }
 
+// A winding that was finished on an earlier visit. His trail is no longer drawn.
+pub fn Winding.wound(twist: Twist) -> Winding {
+  claim result.is_wound() and result.twist() == twist
+
+  head = Place { angle: twist.sign * F64(turns_needed) * tau, radius: coil_radius }
+  Winding { direction: 0.0, trail: List.filled(trail_size, head) }
+}
+
 // The place of a point that's been reached from `previous`. The mountain keeps it from coming any
 // closer than a coil.
 fn place_near(previous: Place, at: Point) -> Place {
