@@ -9,6 +9,7 @@
   --gold: #f2be45;
   --cream: #fbf0d8;
   --border-red: #6d1727;
+  --night: #171f4d;
 }
 
 /* The picture has a red border with its inscription, as a miniature does. */
@@ -40,6 +41,25 @@ canvas {
   height: 100%;
   touch-action: none;
   user-select: none;
+}
+
+/* It lies in a corner of the deep water, clear of the track and the captions. */
+.unkept {
+  position: absolute;
+  right: 0;
+  bottom: 0;
+  margin: 0;
+  padding: 0 0.4rem;
+  background: var(--night);
+  color: var(--cream);
+  font-size: clamp(0.7rem, 1.3vw, 0.9rem);
+  font-style: italic;
+  line-height: 1.4;
+  pointer-events: none;
+}
+
+.unkept:empty {
+  padding: 0;
 }
 
 main > footer {
@@ -105,7 +125,7 @@ h1 {
 
 dialog {
   border: 2px solid var(--gold);
-  background: #171f4d;
+  background: var(--night);
   color: var(--cream);
 }
 

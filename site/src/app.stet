@@ -1,4 +1,5 @@
 import ./controls { Controls }
+import ./keeping
 import ./play
 import ./rules/churn { meetings_to_raise }
 import ./rules/treasure { Treasure }
@@ -23,7 +24,10 @@ view Page() {
     on.keydown={press_key(event)}
     on.keyup={if event.key == draw_key { play.hear(:key_up) }}
   >
-    <div class="stage"><Stage/></div>
+    <div class="stage">
+      <Stage/>
+      <p class="unkept" role="status">if keeping.has_failed { "The story can't be kept in this browser." }</p>
+    </div>
     <footer>
       <hgroup>
         <h1>"The Serpent and the Mountain"</h1>

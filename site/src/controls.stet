@@ -2,6 +2,7 @@
 import icons { Icon }
 import widgets/dialog
 import widgets/tooltips
+import ./keeping
 import ./play
 import ./sound
 
@@ -28,11 +29,10 @@ view IconButton(label: Str, icon: icons.Drawing, ...button) {
 }
 
 fn begin_again() {
-  is_midway = play.story.churn.meetings > 0 and play.story.churn.phase() != :finished
-  if is_midway {
+  if play.story.progress().has_won() or keeping.load().has_won() {
     is_sure = await dialog.confirm(
       "Begin again?",
-      detail: "All that you have raised will go back into the sea.",
+      detail: "All the tellings will go, and all that you have raised will return to the sea.",
       accept: "Return it to the sea",
       decline: "Keep churning",
     )

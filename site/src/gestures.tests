@@ -1,17 +1,32 @@
 // What the page tests do with the pointer, and how they look at the canvas.
+import json
 import math { tau }
 import test_tabs { BrowserTab, TestColor, css, open_blank_tab, wait }
 import ./layout
 import ./rules/plane { Point }
+import ./rules/progress { Progress }
+import ./rules/telling { Telling }
 
 // Few frames make a long story quick to test.
-pub fn open_page(width: Int = 1280, height: Int = 800) -> BrowserTab {
+pub fn open_page(width: Int = 1280, height: Int = 800, kept: Progress? = none) -> BrowserTab {
   tab = open_blank_tab()
+  if kept is some(progress) { tab.store(:local, "story", json.encode(progress)) }
   tab.resize(width, height)
   tab.visit("/")
   tab.set_frame_rate(5)
   wait(400ms)
   tab
+}
+
+// What's kept after so many meetings.
+pub fn after(meetings: Int, telling: Telling = :first, is_rising: Bool = false) -> Progress {
+  Progress { telling, twist: :counterclockwise, meetings, is_rising }
+}
+
+pub fn reload(tab: BrowserTab) {
+  tab.reload()
+  tab.set_frame_rate(5)
+  wait(400ms)
 }
 
 // Where a point of the stage is on the canvas, in a window that's wider than it's high.

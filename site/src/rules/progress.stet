@@ -22,3 +22,39 @@ pub fn read(kept: Str?) -> Progress {
 }
 
 pub proof fn reads_back(progress: Progress) { claim read(json.encode(progress)) == progress }
+
+pub fn Progress.is_behind(self, other: Progress) -> Bool {
+  // The later telling is further, and then the more meetings.
+  claim if @telling != other.telling { result == (Int(@telling) < Int(other.telling)) }
+  claim if @telling == other.telling and @meetings != other.meetings {
+    result == (@meetings < other.meetings)
+  }
+
+  @rank() < other.rank()
+}
+
+fn Progress.rank(self) -> (Int, Int, Bool, Bool) {
+  (Int(@telling), @meetings, @twist is not none, not @is_rising)
+}
+
+// Whether it has a meeting or a finished telling to lose.
+pub fn Progress.has_won(self) -> Bool { @meetings > 0 or @telling != :first }
+
+// Whether a tab's story takes the place of the kept one, which was at least as far as `last_safe`.
+pub fn should_save(now: Progress, is_meeting: Bool, last_safe: Progress, kept: Progress) -> Bool {
+  // No save loses a telling, a meeting or a winding, or has a finished rising play again.
+  claim if result { Int(now.telling) >= Int(kept.telling) }
+  claim if result and now.telling == kept.telling {
+    now.meetings >= kept.meetings and (now.twist is not none or kept.twist is none)
+  }
+
+  claim if result and now.telling == kept.telling and now.meetings == kept.meetings {
+    kept.is_rising or not now.is_rising
+  }
+
+  // The further story is saved, except that only a meeting brings back one that's been wiped.
+  claim if kept.is_behind(now) { result == (is_meeting or not kept.is_behind(last_safe)) }
+
+  was_wiped = kept.is_behind(last_safe)
+  not now.is_behind(kept) and (is_meeting or not was_wiped)
+}
