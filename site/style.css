@@ -43,6 +43,22 @@ canvas {
   user-select: none;
 }
 
+/* It lies on the water below the devas' bank, away from the nectar and from a hand that churns. */
+.again {
+  position: absolute;
+  top: 60%;
+  right: 2%;
+  white-space: nowrap;
+}
+
+/* On an upright phone, that's where a thumb rests on the track. */
+@media (aspect-ratio < 3 / 4) {
+  .again {
+    inset: auto auto 1.5rem 50%;
+    translate: -50%;
+  }
+}
+
 /* It lies in a corner of the deep water, clear of the track and the captions. */
 .unkept {
   position: absolute;
@@ -80,9 +96,16 @@ h1 {
   line-height: 1.2;
 }
 
+.telling,
 .tally,
 .inscription p {
   margin: 0;
+}
+
+.telling {
+  color: var(--cream);
+  font-size: 0.85rem;
+  line-height: 1.15;
 }
 
 .tally {
@@ -162,11 +185,15 @@ dialog {
   .headline {
     font-size: 1.08rem;
   }
+
+  .telling {
+    font-size: 0.8rem;
+  }
 }
 
 @media (width < 760px) {
   main > footer {
-    grid-template: 6.75rem 3.75rem / 1fr auto;
+    grid-template: 6.25rem 4.25rem / 1fr auto;
     height: auto;
     padding: 0 0.25rem;
   }
@@ -194,6 +221,17 @@ dialog {
 
   .detail {
     font-size: min(0.92rem, 2.6vw);
+  }
+
+  /* On a touch screen the buttons are taller, and leave 28 pixels for these two. */
+  .telling {
+    padding-top: 3px;
+    font-size: 12px;
+    line-height: 1;
+  }
+
+  .tally {
+    padding-top: 1px;
   }
 
   h1 {

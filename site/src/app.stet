@@ -26,11 +26,17 @@ view Page() {
   >
     <div class="stage">
       <Stage/>
-      <p class="unkept" role="status">if keeping.has_failed { "The story can't be kept in this browser." }</p>
+      if play.story.next_telling() is not none {
+        <button class="primary again" on.click={play.tell_again()}>"Tell it again"</button>
+      }
+      <p class="unkept" role="status">
+        if keeping.has_failed { "The story can't be kept in this browser." }
+      </p>
     </div>
     <footer>
       <hgroup>
         <h1>"The Serpent and the Mountain"</h1>
+        <p class="telling">{words.name(play.story.churn.telling)}</p>
         <Tally/>
       </hgroup>
       <Inscription/>

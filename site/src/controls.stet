@@ -62,7 +62,8 @@ view Tale(on.close) {
     </p>
     <p class="source">
       "This is the Samudra Manthana, a sacred Hindu story that is told in the Mahabharata and the "
-      "Puranas. The tellings differ in what rose, and in what order. This page shows only a part."
+      "Puranas. The tellings differ in what rose, and in what order. This page shows only a part, "
+      "and the orders of its three tellings are its own, and not scripture's."
     </p>
     <h3>"How to churn"</h3>
     <p>

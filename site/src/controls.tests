@@ -10,6 +10,7 @@ test "the story can be read, and put away" {
   tab = open_page()
   tab.click("The story")
   expect tab.has_text(role(:dialog), "Samudra Manthana")
+  expect tab.has_text(role(:dialog), "three tellings are its own, and not scripture's")
   tab.click("Back to the sea")
   expect tab.count(role(:dialog)) == 0
 }

@@ -15,6 +15,11 @@ pub fn begin_again() {
   @hand = :away
 }
 
+pub fn tell_again() {
+  @story = Story(@story.next_telling() else return)
+  keeping.save(@story.progress())
+}
+
 pub fn hear(input: Input) { @hand = @hand.after(input) }
 
 // A key that's let go in another window is never reported.
@@ -34,6 +39,9 @@ pub fn advance(seconds: F64) {
   }
 
   now = @story.progress()
-  if now != before { keeping.save(now, is_meeting: now.meetings > before.meetings) }
+  if now != before {
+    keeping.save(now, is_meeting: now.meetings > before.meetings)
+  }
+
   sound.accompany(@story.churn)
 }

@@ -1,9 +1,10 @@
 // Gestures that are interrupted, and a phone.
+import json
 import math { tau }
 import test_tabs { BrowserTab, TestColor, becomes_true, css, wait }
 import ./gestures {
-  caption, circle, color_at, find_track, is_serpent_at, key_times, open_page, point_to,
-  raise_by_key, stroke, wind_by_key,
+  after, caption, circle, color_at, find_track, is_serpent_at, key_times, open_page, point_to,
+  raise_by_key, reload, stroke, wind_by_key,
 }
 import ./rules/plane { Point, point }
 import ./rules/telling { Telling }
@@ -69,7 +70,7 @@ fn expect_room_in_small_windows(tab: BrowserTab) {
   for (width, height) in small_windows {
     tab.resize(width, height)
     parts =
-      ["canvas", ".inscription", ".tally", ".controls"].map(part => tab.bounding_box(css(part)))
+      ["canvas", ".inscription", ".telling", ".tally", ".controls"].map(part => tab.bounding_box(css(part)))
     expect parts[0].height > 0.65 * F64(height)
     for i, part in parts {
       expect part.x + part.width <= F64(width) and part.y + part.height <= F64(height)
@@ -97,6 +98,17 @@ test "small windows have room for the picture, and for each treasure's longest c
   }
 
   expect_room_in_small_windows(tab)
+}
+
+test "they have room for the later tellings' clues, and for the end of the last" {
+  set_time_limit(10m)
+  tab = open_page(width: 640, height: 360)
+  telling = each(Telling.second, Telling.third)
+  for meetings in 3..=21 by 3 {
+    tab.store(:local, "story", json.encode(after(meetings, telling: telling)))
+    reload(tab)
+    expect_room_in_small_windows(tab)
+  }
 }
 
 // Hiding a tab takes the focus from its window.

@@ -2,6 +2,7 @@
 import ./rules/churn { meetings_to_raise }
 import ./rules/coach { Advice }
 import ./rules/story { Story }
+import ./rules/telling { Telling }
 import ./rules/treasure { Treasure }
 import ./rules/tug { ticks_per_second }
 
@@ -26,11 +27,16 @@ pub fn caption(story: Story) -> Caption {
 }
 
 fn churning_caption(story: Story) -> Caption {
+  telling = story.churn.telling
   match story.churn.phase() {
-    :seeking(treasure) => Caption { headline: clue(treasure), detail: hint(story) }
+    :seeking(treasure) => Caption { headline: clue(telling, treasure), detail: hint(story) }
     :rising(treasure) => Caption { headline: title(treasure), detail: legend(treasure) }
     :finished => Caption {
-      headline: "The nectar is won, and morning comes.",
+      headline: if telling.next() is none {
+        "The nectar is won, and all three tellings are told."
+      } else {
+        "The nectar is won, and morning comes."
+      },
       detail: "Neither side could have raised it alone. Churn on for as long as you like.",
     }
   }
@@ -69,14 +75,31 @@ table say(advice: Advice) -> Str {
   :steady     => "That is the rhythm. Hold it while the sea follows."
 }
 
-table clue(treasure: Treasure) -> Str {
-  :poison   => "Something dark lies near. Brisk strokes will stir it."
-  :moon     => "Something pale lies further out. Slow to an easy swing."
-  :cow      => "Something gentle waits for long, unhurried strokes."
-  :conch    => "Something small lies close in. Make short, quick strokes."
-  :elephant => "Something vast reaches the outer rings. Go long and slow."
-  :tree     => "Something is rooted deep. Pull long and briskly."
-  :nectar   => "One thing remains. Draw as slowly as a deep breath."
+pub table name(telling: Telling) -> Str {
+  :first  => "First telling"
+  :second => "Second telling"
+  :third  => "Third telling"
+}
+
+// "Brisk" is about 2 seconds a stroke, "easy" 3, "unhurried" 4, and "slow" 5 or more.
+table clue(telling: Telling, treasure: Treasure) -> Str {
+  _       | :poison   => "Something dark lies near. Brisk strokes will stir it."
+  _       | :conch    => "Something small lies close in. Make short, quick strokes."
+  :first  | :moon     => "Something pale lies further out. Slow to an easy swing."
+  :first  | :cow      => "Something gentle waits for long, unhurried strokes."
+  :first  | :elephant => "Something vast reaches the outer rings. Go long and slow."
+  :first  | :tree     => "Something is rooted deep. Pull long and briskly."
+  :first  | :nectar   => "One thing remains. Draw as slowly as a deep breath."
+  :second | :tree     => "Something is rooted deep. Pull long, with an easy swing."
+  :second | :elephant => "Something vast lies further out. Go long and unhurried."
+  :second | :moon     => "Something pale lies nearer in. Quicken to a brisk swing."
+  :second | :cow      => "Something gentle waits for long, slow strokes."
+  :second | :nectar   => "One thing remains. Draw as slowly as your deepest breath."
+  :third  | :elephant => "Something vast lies far out. Go long and very slow."
+  :third  | :moon     => "Something pale lies nearer in. Keep an unhurried swing."
+  :third  | :tree     => "Something is rooted deep. Pull long and very briskly."
+  :third  | :cow      => "Something gentle waits for a long, easy swing."
+  :third  | :nectar   => "One thing remains. Draw long, unhurried strokes."
 }
 
 table title(treasure: Treasure) -> Str {

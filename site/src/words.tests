@@ -507,3 +507,25 @@ test "a return brings no news of a meeting, and then a steady hand is told no fa
   said = advice_for(edit story, pointer(exact.ticks, tick => exact.pixels_at(tick)), 6)
   expect said.all(words => words == say(:steady)) and story.churn.raised().has(goal.treasure)
 }
+
+// What the first telling's clues mean by each word, in milliseconds a stroke.
+const pace_words = [
+  ("quick strokes", 1000, 1500), ("brisk", 1700, 2400), ("easy", 2700, 3300),
+  ("unhurried", 3500, 4500), (" slow", 4700, 8000),
+]
+
+test "each clue has one word for its pace, and any comparison with the last treasure is true" {
+  (telling, place) = (each(Telling.all), each(0..7))
+  (treasure, previous) = (telling.order()[place], telling.order()[max(place - 1, 0)])
+  (words, time) = (clue(telling, treasure).lower_ascii(), telling.milliseconds(treasure))
+  paces = pace_words.filter(((word, _, _)) => words.replace("slow to", "").contains(word))
+  expect paces.size == 1 and paces[0].1 <= time <= paces[0].2
+
+  if words.contains("slow to") or words.contains("further out") {
+    expect time > telling.milliseconds(previous)
+  }
+
+  if words.contains("quicken") or words.contains("nearer in") {
+    expect time < telling.milliseconds(previous)
+  }
+}

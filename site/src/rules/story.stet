@@ -149,6 +149,14 @@ fn Story.pull(edit self, hand: Hand) {
   }
 }
 
+// The telling that can be begun, once the nectar has finished rising.
+pub fn Story.next_telling(self) -> Telling? {
+  claim (result is not none) == (@churn.phase() == :finished and @churn.telling != :third)
+  claim if result is some(next) { Int(next) == Int(@churn.telling) + 1 }
+
+  if @churn.phase() == :finished { @churn.telling.next() } else { none }
+}
+
 pub fn Story.sought(self) -> Treasure? {
   if @act == :churning and @churn.phase() is :seeking(treasure) { treasure } else { none }
 }

@@ -1,0 +1,140 @@
+// The three tellings, as the page plays them.
+import json
+import test_tabs { BoundingBox, BrowserTab, TestColor, css, open_blank_tab, wait }
+import ./gestures { after, caption, circle, color_at, open_page, raise_by_key, reload, wind_by_key }
+import ./layout
+import ./rules/plane { Point, point }
+import ./rules/progress { start_of }
+import ./rules/telling { Telling }
+
+with test_tabs
+
+const again = "Tell it again"
+const lead_him = "Lead Vasuki twice around the mountain."
+
+fn telling_shown(tab: BrowserTab) -> Text { tab.texts(css(".telling")).join("") }
+
+// Holds and releases the key for half of each pace, and expects each name in turn.
+fn play_through(telling: Telling, treasures: [(Str, Duration)]) -> BrowserTab {
+  tab = open_page(width: 568, height: 320, kept: start_of(telling))
+  wind_by_key(tab)
+  for (name, time) in treasures {
+    title = raise_by_key(tab, time)
+    expect title.contains(name) and not tab.is_visible(again)
+    while caption(tab)[0] == title { wait(1s) }
+  }
+
+  tab
+}
+
+test "the key plays the first telling, and the second can then be begun" {
+  set_time_limit(10m)
+  tab = play_through(:first, [
+    ("poison", 1800ms), ("moon", 2900ms), ("cow", 4s), ("conch", 1200ms), ("elephant", 4800ms),
+    ("tree", 2300ms), ("nectar", 6s),
+  ])
+  expect telling_shown(tab) == "First telling"
+  tab.click(again)
+  expect telling_shown(tab) == "Second telling" and caption(tab)[0] == lead_him
+}
+
+test "the key plays the second telling, and the third can then be begun" {
+  set_time_limit(10m)
+  tab = play_through(:second, [
+    ("poison", 1800ms), ("tree", 3200ms), ("conch", 1200ms), ("elephant", 3600ms), ("moon", 2200ms),
+    ("cow", 5200ms), ("nectar", 7600ms),
+  ])
+  tab.click(again)
+  expect telling_shown(tab) == "Third telling" and caption(tab)[0] == lead_him
+}
+
+test "the key plays the third telling, and then all are told, even after a reload" {
+  set_time_limit(10m)
+  tab = play_through(:third, [
+    ("poison", 1800ms), ("elephant", 6s), ("moon", 4s), ("tree", 1800ms), ("cow", 3s),
+    ("conch", 1200ms), ("nectar", 4400ms),
+  ])
+  for _ in 0..2 {
+    expect caption(tab)[0] == "The nectar is won, and all three tellings are told."
+    expect telling_shown(tab) == "Third telling" and not tab.is_visible(again)
+    reload(tab)
+  }
+}
+
+// The sky's edge, Shiva's throat and crescent, the five treasures in the sky, and the nectar.
+const changed_by_a_telling = [
+  (-880.0, -120.0), (752.0, -403.0), (723.0, -475.0), (-716.0, -414.0), (-506.0, -430.0),
+  (-315.0, -425.0), (276.0, -386.0), (500.0, -450.0), (0.0, 296.0),
+]
+
+fn telltale_colors(tab: BrowserTab) -> List<TestColor> {
+  tab.set_reduced_motion(true)
+  wait(400ms)
+  changed_by_a_telling.map(((x, y)) => color_at(tab, x, y))
+}
+
+test "the keyboard tells it again, with night, an empty sky and Shiva as he first was" {
+  set_time_limit(3m)
+  fresh = open_page()
+  at_first = telltale_colors(fresh)
+  fresh.close()
+
+  tab = open_page(kept: after(21))
+  for i, color in telltale_colors(tab) { expect color != at_first[i] }
+  tab.press("tab")
+  expect tab.is_focused(again)
+  tab.press("enter")
+  expect telltale_colors(tab) == at_first and tab.name_of(css(".tally")) == "0 of 7 raised"
+  expect telling_shown(tab) == "Second telling" and not tab.is_visible(again)
+
+  // The button has gone, and the key is still heard.
+  tab.resize(568, 320)
+  wind_by_key(tab)
+  expect caption(tab)[0] == "Something dark lies near. Brisk strokes will stir it."
+}
+
+test "a later telling that's left before the churning opens at its own start" {
+  set_time_limit(3m)
+  tab = open_page(kept: after(21))
+  tab.click(again)
+  circle(tab, 0, 11)
+  expect caption(tab)[0] == "Once more around."
+  reload(tab)
+  expect telling_shown(tab) == "Second telling" and caption(tab)[0] == lead_him
+}
+
+// Where a part of the stage is in the window.
+fn in_window(tab: BrowserTab, top_left: Point, bottom_right: Point) -> BoundingBox {
+  canvas = tab.bounding_box(css("canvas"))
+  fitted = layout.fit(canvas.width, canvas.height)
+  (corner, size) =
+    (fitted.origin + top_left * fitted.scale, (bottom_right - top_left) * fitted.scale)
+  BoundingBox { x: canvas.x + corner.x, y: canvas.y + corner.y, width: size.x, height: size.y }
+}
+
+test "the telling's name and its button cover nothing, and the picture keeps its size" {
+  set_time_limit(3m)
+  (width, height) = each((1280, 800), (568, 320), (390, 800), (320, 568))
+  tab = open_blank_tab()
+  if width < 1280 { tab.add_touch_screen() }
+  tab.store(:local, "story", json.encode(after(21, telling: :second, is_rising: true)))
+  tab.resize(width, height)
+  tab.visit("/")
+  tab.set_frame_rate(4)
+  picture = tab.bounding_box(css("canvas"))
+  expect not tab.is_visible(again)
+  wait(8s)
+  expect tab.bounding_box(css("canvas")) == picture
+
+  // Every figure stands on the banks or above them, but for the tortoise, who's over the nectar.
+  parts = [
+    in_window(tab, point(-950.0, -1300.0), point(950.0, 10.0)),
+    in_window(tab, point(-230.0, 11.0), point(230.0, 510.0)),
+  ] + [".inscription", ".tally", ".controls"].map(part => tab.bounding_box(css(part)))
+  (name, button) = (tab.bounding_box(css(".telling")), tab.bounding_box(again))
+  expect not name.overlaps(picture) and not name.overlaps(button)
+  for box in [name, button] { expect not parts.any(part => part.overlaps(box)) }
+  for box in [name, button] + parts[2..] {
+    expect box.x >= 0.0 and box.x + box.width <= F64(width) and box.y + box.height <= F64(height)
+  }
+}
