@@ -1,6 +1,6 @@
 import test_tabs { BrowserTab, TestColor, css, wait }
 import ./gestures {
-  caption, circle, raise_by_key, wind_by_key, color_at, is_serpent_at, open_page, point_to, stroke,
+  after, caption, circle, raise_by_key, wind_by_key, color_at, is_serpent_at, open_page, point_to, stroke,
   even_stroke, wind,
 }
 import ./layout
@@ -67,11 +67,30 @@ test "the poison lifts out of dark holes in its own color, and turns Shiva's thr
   wind(tab)
   wait(1s)
   expect count_in_sea(tab, indigo) > 3 and count_in_sea(tab, mauve) == 0
+  expect color_at(tab, 752.0, -403.0).r > 200
   for _ in 0..6 { stroke(tab, 170.0, 1800ms) }
   expect count_in_sea(tab, mauve) > 1
-  expect color_at(tab, 752.0, -403.0).r > 200
   wait(11s)
   expect color_at(tab, 752.0, -403.0) == TestColor { r: 47, g: 86, b: 181, a: 255 }
+}
+
+test "Shiva comes forward to drink, and is back in his seat within 11 seconds" {
+  set_time_limit(3m)
+  (gold, blue) =
+    (TestColor { r: 242, g: 190, b: 69, a: 255 }, TestColor { r: 47, g: 86, b: 181, a: 255 })
+  tab = open_page(kept: after(3, is_rising: true))
+  expect color_at(tab, 752.0, -403.0).r > 200
+  wait(4800ms)
+
+  // His seat is empty, and the poison is in his bowl. His trident reaches over 300 pixels above
+  // where he sits, and at his usual size it reaches 198.
+  expect color_at(tab, 752.0, -403.0).r < 100 and color_at(tab, 248.0, 266.0).g < 110
+  expect color_at(tab, 499.0, 108.0) == gold and color_at(tab, 370.0, 410.0).r > 200
+  expect color_at(tab, 370.0, 252.0).r > 200
+  wait(3200ms)
+  expect color_at(tab, 370.0, 252.0) == blue
+  wait(2800ms)
+  expect color_at(tab, 752.0, -403.0) == blue and color_at(tab, 499.0, 108.0) != gold
 }
 
 test "the caption counts his turns, and then says how to churn" {

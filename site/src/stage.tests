@@ -69,8 +69,9 @@ const small_windows = [
 fn expect_room_in_small_windows(tab: BrowserTab) {
   for (width, height) in small_windows {
     tab.resize(width, height)
-    parts =
-      ["canvas", ".inscription", ".telling", ".tally", ".controls"].map(part => tab.bounding_box(css(part)))
+    parts = ["canvas", ".inscription", ".telling", ".tally", ".controls"].map(
+      part => tab.bounding_box(css(part))
+    )
     expect parts[0].height > 0.65 * F64(height)
     for i, part in parts {
       expect part.x + part.width <= F64(width) and part.y + part.height <= F64(height)

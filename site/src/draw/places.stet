@@ -1,5 +1,5 @@
 // Where each treasure lies in the sea, and where it comes to rest.
-import ../rules/plane { Point, point }
+import ../rules/plane { Point, ease, point }
 import ../rules/treasure { Treasure }
 
 pub data Spot { at: Point, size: F64 }
@@ -9,7 +9,7 @@ pub fn spot(x: F64, y: F64, size: F64) -> Spot { Spot { at: point(x, y), size } 
 
 pub fn Spot.toward(self, other: Spot, share: F64) -> Spot { self + (other - self) * share }
 
-// The slower a treasure's rhythm, the further out its picture reaches.
+// The slower a treasure's rhythm in the first telling, the further out its picture reaches.
 pub table in_sea(treasure: Treasure) -> Spot {
   :conch  => spot(0.0, 200.0, 1.25)
   :poison => spot(0.0, 235.0, 1.2)
@@ -18,10 +18,32 @@ pub table in_sea(treasure: Treasure) -> Spot {
   else    => spot(0.0, 292.0, 1.75)
 }
 
-pub const shivas_seat = point(752.0, -305.0)
+const shivas_seat = spot(752.0, -305.0, 1.0)
+
+// He drinks the poison over the sea. His way there goes round the tip of Vasuki's tail.
+const beside_tail = spot(852.0, -305.0, 0.95)
+const below_bank = spot(852.0, 400.0, 0.95)
+const shiva_in_front = spot(370.0, 410.0, 1.65)
+
+// How far Shiva has come forward, from 0 to 1, so many seconds into the poison's rising.
+pub fn shivas_advance(seconds: F64) -> F64 {
+  (min(seconds - 0.6, 10.9 - seconds) / 2.6).clamp(0.0, 1.0)
+}
+
+pub fn shivas_spot(advance: F64) -> Spot {
+  shivas_seat
+    + (beside_tail - shivas_seat) * ease(advance, 0.0, 0.22)
+    + (below_bank - beside_tail) * ease(advance, 0.12, 0.72)
+    + (shiva_in_front - below_bank) * ease(advance, 0.56, 1.0)
+}
+
+// His cloud is drawn in until he has passed the tail.
+pub fn width_of_shivas_cloud(advance: F64) -> F64 {
+  1.0 - 0.28 * (ease(advance, 0.0, 0.15) - ease(advance, 0.65, 1.0))
+}
 
 pub table at_rest(treasure: Treasure) -> Spot {
-  :poison   => Spot { at: shivas_seat + point(-74.0, -92.0), size: 0.17 }
+  :poison   => Spot { at: shiva_in_front.at + point(-74.0, -92.0) * shiva_in_front.size, size: 0.28 }
   :moon     => spot(-735.0, -425.0, 0.66)
   :cow      => spot(-525.0, -412.0, 0.74)
   :conch    => spot(-315.0, -425.0, 0.62)

@@ -1,12 +1,12 @@
-// The poison rises out of the sea and darkens the sky. It gathers into Shiva's bowl, he drinks it,
-// and it stays in his throat.
+// The poison rises out of the sea and darkens the sky. Shiva comes forward, it gathers into his
+// bowl, he drinks it, and it stays in his throat.
 import ../art/colors { indigo, plum }
 import ../art/scenery { cloud }
 import ../art/shiva
 import ../rules/churn { Churn }
 import ../rules/plane { ease, point }
 import ./pen { Pen, beyond }
-import ./places { shivas_seat }
+import ./places { shivas_advance, shivas_spot, width_of_shivas_cloud }
 import ./rising { seconds_risen }
 
 pub fn draw_gloom(pen: Pen, churn: Churn) {
@@ -19,14 +19,16 @@ pub fn draw_gloom(pen: Pen, churn: Churn) {
 
 pub fn draw_shiva(pen: Pen, churn: Churn) {
   age = seconds_risen(churn, :poison)
-  pen.at(shivas_seat, () => {
-    pen.put(cloud, point(0.0, 14.0))
+  advance = shivas_advance(age)
+  here = shivas_spot(advance)
+  pen.at(here.at, () => {
+    pen.put(cloud, point(0.0, 14.0), stretch: width_of_shivas_cloud(advance))
     pen.paste(shiva.seated)
-    pen.faded(ease(age, 8.0, 9.3), () => pen.paste(shiva.blue_throat))
+    pen.faded(ease(age, 6.5, 7.6), () => pen.paste(shiva.blue_throat))
     pen.paste(shiva.face)
     pen.faded(ease(seconds_risen(churn, :moon), 4.0, 6.0), () => pen.paste(shiva.crescent))
-    draw_bowl_arm(pen, ease(age, 6.6, 7.9) - ease(age, 9.3, 10.8))
-  })
+    draw_bowl_arm(pen, ease(age, 5.4, 6.4) - ease(age, 7.4, 8.3))
+  }, size: here.size)
 }
 
 // `lift` goes from 0, with the bowl held out, to 1, with it at his lips.

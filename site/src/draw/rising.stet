@@ -56,7 +56,9 @@ fn draw_bed(pen: Pen, treasure: Treasure) {
 fn draw_rising(pen: Pen, treasure: Treasure, age: F64, seconds: F64) {
   pen.faded(1.0 - ease(age, 0.5, 2.0), () => draw_bed(pen, treasure))
 
-  (lift, flight) = (ease(age, 0.2, 2.0), ease(age, 3.8, 6.5))
+  // The poison lands sooner, so that Shiva has time to go back to his seat.
+  (lift, flight) =
+    (ease(age, 0.2, 2.0), ease(age, 3.8, if treasure == :poison { 5.1 } else { 6.5 }))
   hop = spot(0.0, -80.0, 0.4) * (pi * lift).sin()
   here = (in_sea(treasure).toward(shown, lift) + hop).toward(floating(treasure, seconds), flight)
   if treasure == :poison { return draw_poison(pen, here, age, seconds) }
@@ -68,7 +70,7 @@ fn draw_rising(pen: Pen, treasure: Treasure, age: F64, seconds: F64) {
 
 // It flickers until it has sunk into Shiva's bowl.
 fn draw_poison(pen: Pen, here: Spot, age: F64, seconds: F64) {
-  size = here.size * (1.0 - ease(age, 6.5, 7.2))
+  size = here.size * (1.0 - ease(age, 5.1, 5.7))
   pen.put(picture(:poison), here.at, size: size, stretch: 1.0 + 0.04 * (5.0 * seconds).sin())
 }
 

@@ -1,0 +1,61 @@
+import ../rules/coils { Twist, coiled }
+import ../rules/stance { Team }
+import ../rules/tug { Tug, pixel, to_seconds }
+
+// The sizes in these tests are measured from the cutouts.
+data Bounds { left: F64, top: F64, right: F64, bottom: F64 }
+
+fn bounds(left: F64, top: F64, right: F64, bottom: F64) -> Bounds {
+  Bounds { left, top, right, bottom }
+}
+
+fn Spot.around(self, left: F64, top: F64, right: F64, bottom: F64) -> Bounds {
+  bounds(@at.x + left * @size, @at.y + top * @size, @at.x + right * @size, @at.y + bottom * @size)
+}
+
+fn Bounds.is_clear_of(self, other: Bounds) -> Bool {
+  @right < other.left or other.right < @left or @bottom < other.top or other.bottom < @top
+}
+
+fn Bounds.is_on_stage(self, top: F64 = -525.0) -> Bool {
+  @left >= -950.0 and @right <= 950.0 and @top >= top and @bottom <= 505.0
+}
+
+fn drawn_by(pixels: Int) -> Tug {
+  var tug = Tug()
+  for _ in 0..60 { tug = tug.pulled(pixels * pixel) }
+  tug
+}
+
+const mountain_and_tortoise = [
+  bounds(-225.0, -514.0, 225.0, 0.0), bounds(-225.0, 0.0, 172.0, 104.0),
+]
+
+// His body with the bowl and the trident, and then his cloud.
+fn shivas_bounds(advance: F64) -> List<Bounds> {
+  (here, width) = (shivas_spot(advance), width_of_shivas_cloud(advance))
+  [here.around(-92.0, -198.0, 101.0, 6.0), here.around(-128.0 * width, -24.0, 132.0 * width, 52.0)]
+}
+
+test "Shiva stays in the picture and covers no figure, all the way forward and back" {
+  (tug, twist) = (drawn_by(each(0, 60, 170, 260)), each(Twist.all))
+  links = coiled(tug, twist, 1.35).joints.map(joint => {
+    Spot { at: joint.on_stage(), size: 1.0 }.around(-8.0, -16.0, 8.0, 16.0)
+  })
+
+  devas = bounds(0.0, -240.0, Team.devas.grip_distance(tug, 0) + 120.0, 2.0)
+  for tick in 0..=Treasure.poison.rising_ticks() {
+    for part in shivas_bounds(shivas_advance(to_seconds(tick))) {
+      expect part.is_on_stage() and part.is_clear_of(devas)
+      expect links.all(link => part.is_clear_of(link))
+      expect mountain_and_tortoise.all(other => part.is_clear_of(other))
+    }
+  }
+}
+
+test "he's half as tall again while he drinks, and in his seat before and after" {
+  for seconds in [3.8, 5.0, 6.5, 8.0] { expect shivas_spot(shivas_advance(seconds)).size >= 1.5 }
+  for seconds in [0.0, 11.0] {
+    expect shivas_spot(shivas_advance(seconds)) == spot(752.0, -305.0, 1.0)
+  }
+}
