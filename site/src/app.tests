@@ -1,9 +1,10 @@
 import test_tabs { BrowserTab, TestColor, css, wait }
 import ./gestures {
-  after, caption, circle, raise_by_key, wind_by_key, color_at, is_serpent_at, open_page, point_to, stroke,
+  after, caption, circle, find_track, raise_by_key, wind_by_key, color_at, is_serpent_at, open_page, point_to, stroke,
   even_stroke, wind,
 }
 import ./layout
+import ./rules/plane { point }
 
 with test_tabs
 
@@ -141,7 +142,7 @@ test "the whole story can be played with one key, from the poison to the nectar"
   expect tab.name_of(css(".tally")) == "7 of 7 raised"
 
   // The cow's red cloth and the elephant's white leg are in the sky, and the gold pot over the sea.
-  expect color_at(tab, -506.0, -430.0).r > 200 and color_at(tab, 276.0, -386.0).b > 230
+  expect color_at(tab, -507.0, -464.0).r > 200 and color_at(tab, 276.0, -386.0).b > 230
   expect color_at(tab, 0.0, 296.0) == TestColor { r: 242, g: 190, b: 69, a: 255 }
 }
 
@@ -157,6 +158,29 @@ test "a pointer that keeps an even speed raises the cow" {
   for _ in 0..5 { even_stroke(tab, 220.0, 4s) }
   expect caption(tab)[0] == "Kamadhenu, the cow of plenty"
   expect tab.name_of(css(".tally")) == "3 of 7 raised"
+}
+
+// Whether there's night sky between his crown and whatever is above it.
+fn has_sky_over_crown(tab: BrowserTab, pixels: F64) -> Bool {
+  box = tab.bounding_box(css("canvas"))
+  fitted = layout.fit(box.width, box.height)
+  (near, size) = find_track(tab)
+  tab.point_at(css("canvas"), near.x - pixels * size, 1.0)
+  wait(1200ms)
+
+  // He's rearing as high as he can.
+  tip = fitted.origin + point(-523.0 - pixels, -337.0) * fitted.scale
+  [2.0, 4.0, 6.0].any(above => {
+    color = tab.color_at(css("canvas"), tip.x, tip.y - above * fitted.scale)
+    color.g < 100
+  }) and tab.color_at(css("canvas"), tip.x, tip.y + 24.0 * fitted.scale).g > 140
+}
+
+test "his crown passes under the cow's cloud and the moon's" {
+  set_time_limit(3m)
+  (width, height) = each((1280, 800), (568, 320), (390, 800))
+  tab = open_page(width: width, height: height, kept: after(18))
+  for pixels in [0.0, 30.0, 190.0, 240.0] { expect has_sky_over_crown(tab, pixels) }
 }
 
 fn crag_colors(tab: BrowserTab) -> List<TestColor> {

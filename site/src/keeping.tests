@@ -77,7 +77,7 @@ test "a reload finds him wound and at rest, with the sky, Shiva and the beads as
     expect beads(tab) == [100, 100, 33, 0, 0, 0, 0] and still_picture(tab) == found
     expect is_serpent_at(tab, 600.0, -93.0) and not is_serpent_at(tab, -700.0, -93.0)
     expect color_at(tab, 752.0, -403.0) == TestColor { r: 47, g: 86, b: 181, a: 255 }
-    expect color_at(tab, 723.0, -475.0).b > 200 and color_at(tab, -716.0, -414.0).b > 200
+    expect color_at(tab, 723.0, -475.0).b > 200 and color_at(tab, -716.0, -432.0).b > 200
     expect caption(tab)[1] == "Go from flag to flag, and watch the holes."
     expect tab.attribute("Sound", "aria-pressed") == "false"
     if reloads < 5 { reload(tab) }

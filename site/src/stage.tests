@@ -276,7 +276,7 @@ test "the poison flickers, unless reduced motion is asked for" {
 const morning_ornaments = [
   (point(-401.0, -502.0), point(1.4, 0.0)),
   (point(-868.0, -138.0), point(4.0, 0.0)),
-  (point(-506.0, -455.0), point(0.0, 2.0)),
+  (point(-507.0, -488.0), point(0.0, 2.0)),
   (point(0.0, 305.0), point(0.0, 3.0)),
   (point(180.0, 240.0), point(0.0, 6.0)),
 ]

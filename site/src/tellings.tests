@@ -63,7 +63,7 @@ test "the key plays the third telling, and then all are told, even after a reloa
 
 // The sky's edge, Shiva's throat and crescent, the five treasures in the sky, and the nectar.
 const changed_by_a_telling = [
-  (-880.0, -120.0), (752.0, -403.0), (723.0, -475.0), (-716.0, -414.0), (-506.0, -430.0),
+  (-880.0, -120.0), (752.0, -403.0), (723.0, -475.0), (-716.0, -432.0), (-507.0, -464.0),
   (-315.0, -425.0), (276.0, -386.0), (500.0, -450.0), (0.0, 296.0),
 ]
 

@@ -42,12 +42,20 @@ pub fn width_of_shivas_cloud(advance: F64) -> F64 {
   1.0 - 0.28 * (ease(advance, 0.0, 0.15) - ease(advance, 0.65, 1.0))
 }
 
+// The moon and the cow are high enough for Vasuki's crown to pass under their clouds.
 pub table at_rest(treasure: Treasure) -> Spot {
   :poison   => Spot { at: shiva_in_front.at + point(-74.0, -92.0) * shiva_in_front.size, size: 0.28 }
-  :moon     => spot(-735.0, -425.0, 0.66)
-  :cow      => spot(-525.0, -412.0, 0.74)
+  :moon     => spot(-735.0, -443.0, 0.66)
+  :cow      => spot(-525.0, -447.0, 0.7)
   :conch    => spot(-315.0, -425.0, 0.62)
   :elephant => spot(300.0, -420.0, 0.76)
   :tree     => spot(500.0, -412.0, 0.74)
   :nectar   => spot(0.0, 278.0, 1.2)
+}
+
+// How far a treasure at rest floats up and down.
+pub const sway = 4.0
+
+pub fn cloud_under(here: Spot) -> Spot {
+  Spot { at: here.at + point(0.0, 98.0 * here.size), size: 0.72 }
 }

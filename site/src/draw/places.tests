@@ -1,4 +1,6 @@
 import ../rules/coils { Twist, coiled }
+import ../rules/hand { Hand }
+import ../rules/plane { heading }
 import ../rules/stance { Team }
 import ../rules/tug { Tug, pixel, to_seconds }
 
@@ -57,5 +59,32 @@ test "he's half as tall again while he drinks, and in his seat before and after"
   for seconds in [3.8, 5.0, 6.5, 8.0] { expect shivas_spot(shivas_advance(seconds)).size >= 1.5 }
   for seconds in [0.0, 11.0] {
     expect shivas_spot(shivas_advance(seconds)) == spot(752.0, -305.0, 1.0)
+  }
+}
+
+const in_sky: List<Treasure> = [:moon, :cow, :conch, :elephant, :tree]
+
+// A treasure at rest and its cloud, wherever they float to, and with their shadows.
+fn resting_bounds(treasure: Treasure) -> List<Bounds> {
+  here = at_rest(treasure)
+  [
+    here.around(-106.0, -98.0, 106.0, 98.0),
+    cloud_under(here).around(-128.0, -38.0, 132.0, 37.0),
+  ].map(part => Bounds { ..part, top: part.top - sway, bottom: part.bottom + sway + 3.0 })
+}
+
+test "his crown and his hoods clear every treasure and cloud, wherever the pointer is" {
+  (twist, pixels) = (each(Twist.all), each(0..=26) * 10)
+  resting = in_sky.flat_map(treasure => resting_bounds(treasure))
+  expect resting.all(part => part.is_on_stage())
+  for y in -400..=100 by 10 {
+    rear = Hand.pointing(point(0.0, F64(y)), 0.0).wanted_rear()
+    serpent = coiled(drawn_by(pixels), twist, rear)
+
+    // The crown is 38 pixels wide, and its tip is 123 beyond his neck. This leaves 5 to spare.
+    tip = Spot { at: serpent.head() + heading(serpent.facing()) * 123.0, size: 1.0 }
+    hoods = Spot { at: serpent.head(), size: 1.0 }.around(-91.0, -91.0, 91.0, 91.0)
+    crown = tip.around(-24.0, -5.0, 46.0, 46.0)
+    expect resting.all(part => part.is_clear_of(crown) and part.is_clear_of(hoods))
   }
 }

@@ -9,7 +9,7 @@ import ../rules/plane { ease, point }
 import ../rules/treasure { Treasure }
 import ../rules/tug { to_seconds }
 import ./pen { Pen }
-import ./places { Spot, at_rest, in_sea, spot }
+import ./places { Spot, at_rest, cloud_under, in_sea, spot, sway }
 
 const ray: Cutout = [paint(gold, "M-11-134L0-190L11-134Z")]
 
@@ -75,15 +75,16 @@ fn draw_poison(pen: Pen, here: Spot, age: F64, seconds: F64) {
 }
 
 fn floating(treasure: Treasure, seconds: F64) -> Spot {
-  at_rest(treasure) + spot(0.0, 4.0 * (0.7 * seconds + 2.0 * F64(Int(treasure))).sin(), 0.0)
+  at_rest(treasure) + spot(0.0, sway * (0.7 * seconds + 2.0 * F64(Int(treasure))).sin(), 0.0)
 }
 
 fn draw_picture(pen: Pen, treasure: Treasure, here: Spot) {
   pen.put(picture(treasure), here.at, size: here.size)
 }
 
-fn draw_on_cloud(pen: Pen, treasure: Treasure, here: Spot, cloud_size: F64) {
-  pen.put(cloud, here.at + point(0.0, 104.0 * here.size), size: 0.72 * cloud_size)
+fn draw_on_cloud(pen: Pen, treasure: Treasure, here: Spot, cloud_share: F64) {
+  under = cloud_under(here)
+  pen.put(cloud, under.at, size: under.size * cloud_share)
   draw_picture(pen, treasure, here)
 }
 
