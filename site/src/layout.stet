@@ -6,10 +6,11 @@ import ./rules/treasure { Treasure }
 // This leaves room for Vasuki's crown when he's drawn all the way out.
 const stage_width = 1900.0
 const stage_height = 1030.0
-const sky_height = 525.0
+pub const sky_height = 525.0
 
-// `origin` is where the middle of the sea is on the canvas.
-pub data Layout { origin: Point, scale: F64, track: Track }
+// `origin` is where the middle of the sea is on the canvas. An upright picture has `headroom`,
+// which is the height of the empty sky above the stage.
+pub data Layout { origin: Point, scale: F64, track: Track, headroom: F64 }
 
 // The line that strokes are measured along. They start at `rest`, and go to the left.
 pub data Track { rest: Point, size: F64 }
@@ -51,6 +52,7 @@ pub fn fit(width: F64, height: F64) -> Layout {
     origin: point(width / 2.0, (height - used * scale) / 2.0 + sky_height * scale),
     scale,
     track: if is_upright { track_below_sea } else { track_on_sea(scale, margin) },
+    headroom: if is_upright { (height / scale - used) / 2.0 } else { 0.0 },
   }
 }
 

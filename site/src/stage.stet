@@ -66,7 +66,7 @@ fn draw(canvas: HTMLCanvasElement, context: CanvasRenderingContext2D, seconds: F
   resize(canvas, (width * density).to_int_clamped(), (height * density).to_int_clamped())
   fitted = layout.fit(width, height)
   pen = Pen(context, fitted.origin * density, fitted.scale * density)
-  scene.draw(pen, play.story, fitted.track, seconds)
+  scene.draw(pen, play.story, fitted, seconds)
 }
 
 // Setting a canvas's size makes the browser allocate it afresh, even if that hasn't changed.

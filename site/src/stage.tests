@@ -359,6 +359,23 @@ test "on an upright phone, a finger that goes from flag to flag raises the poiso
   expect caption(tab)[0] == "Halahala, the poison"
 }
 
+// How many of the canvas's pixels are white, down a line through the elephant's hind leg.
+fn white_in_sky(tab: BrowserTab) -> Int {
+  List.filled_by(60, y => tab.color_at(css("canvas"), 281.0, F64(y + 10))).count(it => it.g > 200)
+}
+
+test "on an upright phone, a treasure flies up to the empty sky and rests there, much larger" {
+  set_time_limit(3m)
+  tab = open_page(width: 390, height: 800, kept: after(15, is_rising: true))
+  expect white_in_sky(tab) < 5
+  for time in [6200ms, 2s] {
+    wait(time)
+
+    // He used to be 27 pixels tall in all. Now that's just from his back to his foot.
+    expect white_in_sky(tab) > 30
+  }
+}
+
 // Checks that the flags are drawn at least `apart`, and follows the lamp between them.
 fn raise_by_finger(tab: BrowserTab, treasure: Treasure, apart: F64) -> Text {
   wait(1s)

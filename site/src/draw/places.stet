@@ -1,4 +1,5 @@
 // Where each treasure lies in the sea, and where it comes to rest.
+import ../layout { sky_height }
 import ../rules/plane { Point, ease, point }
 import ../rules/treasure { Treasure }
 
@@ -43,7 +44,7 @@ pub fn width_of_shivas_cloud(advance: F64) -> F64 {
 }
 
 // The moon and the cow are high enough for Vasuki's crown to pass under their clouds.
-pub table at_rest(treasure: Treasure) -> Spot {
+table on_stage(treasure: Treasure) -> Spot {
   :poison   => Spot { at: shiva_in_front.at + point(-74.0, -92.0) * shiva_in_front.size, size: 0.28 }
   :moon     => spot(-735.0, -443.0, 0.66)
   :cow      => spot(-525.0, -447.0, 0.7)
@@ -53,9 +54,37 @@ pub table at_rest(treasure: Treasure) -> Spot {
   :nectar   => spot(0.0, 278.0, 1.2)
 }
 
+// In an upright picture's empty sky they keep their order, and every other one can be a row higher.
+table in_tall_sky(treasure: Treasure) -> (F64, Bool)? {
+  :moon              => (-735.0, false)
+  :cow               => (-360.0, true)
+  :conch             => (0.0, false)
+  :elephant          => (350.0, true)
+  :tree              => (735.0, false)
+  :poison or :nectar => none
+}
+
+// One row is as wide as the picture once it has grown this much.
+const most_in_one_row = 1.8
+
+// How many times their usual size the treasures can be, in one row or else in two.
+fn growth(headroom: F64) -> F64 {
+  max((headroom / 190.0).clamp(1.0, most_in_one_row), min(headroom / 340.0, 2.2))
+}
+
+pub fn at_rest(treasure: Treasure, headroom: F64) -> Spot {
+  (usual, grown) = (on_stage(treasure), growth(headroom))
+  if grown <= 1.0 { return usual }
+  (x, is_higher) = in_tall_sky(treasure) else return usual
+  cloud_height = if is_higher and grown > most_in_one_row { 184.0 } else { 32.0 }
+  spot(x, -sky_height - (cloud_height + above_cloud * usual.size) * grown, usual.size * grown)
+}
+
 // How far a treasure at rest floats up and down.
 pub const sway = 4.0
 
-pub fn cloud_under(here: Spot) -> Spot {
-  Spot { at: here.at + point(0.0, 98.0 * here.size), size: 0.72 }
-}
+const above_cloud = 98.0
+
+pub fn cloud_under(here: Spot) -> Point { here.at + point(0.0, above_cloud * here.size) }
+
+pub fn cloud_size(headroom: F64) -> F64 { 0.72 * growth(headroom) }

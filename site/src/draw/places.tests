@@ -1,3 +1,4 @@
+import ../layout
 import ../rules/coils { Twist, coiled }
 import ../rules/hand { Hand }
 import ../rules/plane { heading }
@@ -65,17 +66,18 @@ test "he's half as tall again while he drinks, and in his seat before and after"
 const in_sky: List<Treasure> = [:moon, :cow, :conch, :elephant, :tree]
 
 // A treasure at rest and its cloud, wherever they float to, and with their shadows.
-fn resting_bounds(treasure: Treasure) -> List<Bounds> {
-  here = at_rest(treasure)
+fn resting_bounds(treasure: Treasure, headroom: F64) -> List<Bounds> {
+  here = at_rest(treasure, headroom)
+  cloud = Spot { at: cloud_under(here), size: cloud_size(headroom) }
   [
     here.around(-106.0, -98.0, 106.0, 98.0),
-    cloud_under(here).around(-128.0, -38.0, 132.0, 37.0),
+    cloud.around(-128.0, -38.0, 132.0, 37.0),
   ].map(part => Bounds { ..part, top: part.top - sway, bottom: part.bottom + sway + 3.0 })
 }
 
 test "his crown and his hoods clear every treasure and cloud, wherever the pointer is" {
   (twist, pixels) = (each(Twist.all), each(0..=26) * 10)
-  resting = in_sky.flat_map(treasure => resting_bounds(treasure))
+  resting = in_sky.flat_map(treasure => resting_bounds(treasure, 0.0))
   expect resting.all(part => part.is_on_stage())
   for y in -400..=100 by 10 {
     rear = Hand.pointing(point(0.0, F64(y)), 0.0).wanted_rear()
@@ -86,5 +88,27 @@ test "his crown and his hoods clear every treasure and cloud, wherever the point
     hoods = Spot { at: serpent.head(), size: 1.0 }.around(-91.0, -91.0, 91.0, 91.0)
     crown = tip.around(-24.0, -5.0, 46.0, 46.0)
     expect resting.all(part => part.is_clear_of(crown) and part.is_clear_of(hoods))
+  }
+}
+
+test "in a tall sky of any height, the treasures are above the stage and overlap nothing" {
+  for headroom in 191..=1500 {
+    var placed = List<Bounds>()
+    for treasure in in_sky {
+      parts = resting_bounds(treasure, F64(headroom))
+      for part in parts {
+        expect part.is_on_stage(top: -525.0 - F64(headroom)) and part.bottom < -520.0
+        expect placed.all(other => part.is_clear_of(other))
+      }
+
+      placed.append(parts)
+    }
+  }
+}
+
+test "in a window of 390 by 800, they and their clouds are over twice the size that they were" {
+  headroom = layout.fit(374.0, 624.0).headroom
+  for i, was in [0.66, 0.74, 0.62, 0.76, 0.74] {
+    expect at_rest(in_sky[i], headroom).size > 2.0 * was and cloud_size(headroom) > 2.0 * 0.72
   }
 }

@@ -1,5 +1,5 @@
 // The whole picture, from the back to the front.
-import ../layout { Track }
+import ../layout { Layout }
 import ../rules/churn { Churn }
 import ../rules/coils { mountain_angle }
 import ../rules/plane { ease }
@@ -15,19 +15,19 @@ import ./rising { seconds_risen }
 import ./snake
 import ./teams
 
-pub fn draw(pen: Pen, story: Story, track: Track, seconds: F64) {
+pub fn draw(pen: Pen, story: Story, fitted: Layout, seconds: F64) {
   backdrop.draw_sky(pen, dawn(story.churn), seconds)
-  rising.draw_in_sky(pen, story.churn, seconds)
+  rising.draw_in_sky(pen, story.churn, fitted.headroom, seconds)
   backdrop.draw_far_waves(pen, seconds)
   milk.draw(pen, story)
   backdrop.draw_lilies(pen, seconds)
   backdrop.draw_banks(pen)
   poison.draw_gloom(pen, story.churn)
   poison.draw_shiva(pen, story.churn)
-  guides.draw_track(pen, story, track)
+  guides.draw_track(pen, story, fitted.track)
   draw_churners(pen, story, seconds)
   backdrop.draw_petals(pen, ease(seconds_risen(story.churn, :nectar), 2.0, 5.0), seconds)
-  rising.draw_in_front(pen, story.churn, seconds)
+  rising.draw_in_front(pen, story.churn, fitted.headroom, seconds)
 }
 
 // Each treasure brings the morning a little nearer, and the nectar brings the rest of it.
