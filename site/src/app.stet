@@ -9,6 +9,10 @@ import ./words
 
 with Speaker = WebAudio {}
 
+// Only Begin again takes the kept story backward, since `keeping.save` never does.
+claim never uses Storage.set except [keeping.save, keeping.wipe]
+claim never uses keeping.wipe except [controls.begin_again]
+
 const draw_key = "ArrowLeft"
 
 // With Alt or Command, the same key is the browser's Back.

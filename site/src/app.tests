@@ -1,7 +1,7 @@
 import test_tabs { BrowserTab, TestColor, css, wait }
 import ./gestures {
-  after, caption, circle, find_track, raise_by_key, wind_by_key, color_at, is_serpent_at, open_page, point_to, stroke,
-  even_stroke, wind,
+  after, caption, circle, find_track, raise_by_key, wind_by_key, color_at, is_serpent_at, open_page,
+  point_to, stroke, even_stroke, wind,
 }
 import ./layout
 import ./rules/plane { point }

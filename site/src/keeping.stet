@@ -14,6 +14,11 @@ pub var has_failed = false
 pub fn load() -> Progress { progress.read(Storage.get(:local, key)) }
 
 pub fn save(now: Progress, is_meeting: Bool = false) {
+  // It writes just this story, and only if that's at least as far as the one that it has just read.
+  claim before Storage.set(_, _, text) {
+    text == json.encode(now) and last load() returned kept and not now.is_behind(kept)
+  }
+
   if should_save(now, is_meeting, @last_safe, load()) {
     @has_failed = not Storage.set(:local, key, json.encode(now))
     if @has_failed { return }

@@ -60,7 +60,10 @@ fn draw_rising(pen: Pen, treasure: Treasure, age: F64, headroom: F64, seconds: F
   (lift, flight) =
     (ease(age, 0.2, 2.0), ease(age, 3.8, if treasure == :poison { 5.1 } else { 6.5 }))
   hop = spot(0.0, -80.0, 0.4) * (pi * lift).sin()
-  here = (in_sea(treasure).toward(shown, lift) + hop).toward(floating(treasure, headroom, seconds), flight)
+  here = (in_sea(treasure).toward(shown, lift) + hop).toward(
+    floating(treasure, headroom, seconds),
+    flight,
+  )
   if treasure == :poison { return draw_poison(pen, here, age, seconds) }
 
   leaving = if treasure == :nectar { 0.0 } else { flight }
@@ -75,7 +78,8 @@ fn draw_poison(pen: Pen, here: Spot, age: F64, seconds: F64) {
 }
 
 fn floating(treasure: Treasure, headroom: F64, seconds: F64) -> Spot {
-  at_rest(treasure, headroom) + spot(0.0, sway * (0.7 * seconds + 2.0 * F64(Int(treasure))).sin(), 0.0)
+  at_rest(treasure, headroom)
+    + spot(0.0, sway * (0.7 * seconds + 2.0 * F64(Int(treasure))).sin(), 0.0)
 }
 
 fn draw_picture(pen: Pen, treasure: Treasure, here: Spot) {

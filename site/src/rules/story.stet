@@ -91,6 +91,7 @@ pub fn Story.tick(edit self, hand: Hand) {
 
   // Nothing that's been won is lost.
   claim old @churn.meetings <= @churn.meetings <= old @churn.meetings + 1
+  claim @churn.telling == old @churn.telling and not @progress().is_behind(old @progress())
 
   // A wound serpent is never left swimming, and then the churning comes whatever the hand does.
   claim (@act == :leading) == not @winding.is_wound()
