@@ -59,11 +59,11 @@ canvas {
   }
 }
 
-/* It lies in a corner of the deep water, clear of the track and the captions. */
+/* It lies in a corner of the deep water, below the track and away from Shiva. */
 .unkept {
   position: absolute;
-  right: 0;
   bottom: 0;
+  left: 0;
   margin: 0;
   padding: 0 0.4rem;
   background: var(--night);

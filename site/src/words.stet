@@ -96,7 +96,7 @@ table clue(telling: Telling, treasure: Treasure) -> Str {
   :second | :cow      => "Something gentle waits for long, slow strokes."
   :second | :nectar   => "One thing remains. Draw as slowly as your deepest breath."
   :third  | :elephant => "Something vast lies far out. Go long and very slow."
-  :third  | :moon     => "Something pale lies nearer in. Keep an unhurried swing."
+  :third  | :moon     => "Something pale lies nearer in. Make unhurried strokes."
   :third  | :tree     => "Something is rooted deep. Pull long and very briskly."
   :third  | :cow      => "Something gentle waits for a long, easy swing."
   :third  | :nectar   => "One thing remains. Draw long, unhurried strokes."
