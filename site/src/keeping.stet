@@ -1,4 +1,4 @@
-// Keeps the story in the browser. A `storage.slot` would follow the other tabs, and can't be wiped
+// Keeps the story in the browser. A `storage.slot` can only be overwritten, so it couldn't be wiped
 // while the browser's storage is full.
 import json
 import ./rules/progress { Progress, should_save, start_of }
