@@ -1,5 +1,6 @@
 // The churning: the tug turns the mountain, the mountain stirs the sea, and each time that the
 // rings' holes meet, the treasure that they picture comes a step closer to lifting out.
+import ./order { Swaps, last_swap, no_swaps, order_of }
 import ./rhythm { Manner, Rhythm }
 import ./sea { Sea }
 import ./telling { Telling }
@@ -31,6 +32,7 @@ pub fn Cut.distance_from(self, milk: Sea) -> Int {
 
 pub type Churn {
   pub readonly telling: Telling,
+  pub readonly swaps: Swaps,
   pub readonly tug: Tug,
   pub readonly sea: Sea,
   // The cut of the treasure that's sought.
@@ -39,15 +41,18 @@ pub type Churn {
   pub readonly ticks_since_meeting: Int,
 }
   claim 0 <= @meetings <= all_meetings and @ticks_since_meeting >= 0
-  claim if treasure_after(@telling, @meetings) is some(treasure) {
+  claim if treasure_after(@telling, @swaps, @meetings) is some(treasure) {
     @cut == cut_for(@telling, treasure)
   }
+  // Nothing has been put off before it was sought.
+  claim last_swap(@swaps) <= place_reached(@meetings, @rising() is not none)
 
 pub fn Churn.new(telling: Telling) -> Churn {
-  claim result.telling == telling and result.meetings == 0
+  claim result.telling == telling and result.swaps == no_swaps and result.meetings == 0
 
   Churn {
     telling,
+    swaps: no_swaps,
     tug: Tug(),
     sea: Sea.still(),
     cut: cut_for(telling, :poison),
@@ -57,22 +62,30 @@ pub fn Churn.new(telling: Telling) -> Churn {
 }
 
 // The churning as it's found on a return: he's at rest, and the sea is still.
-pub fn Churn.resumed(telling: Telling, meetings: Int, is_rising: Bool) -> Churn {
-  require 0 <= meetings <= all_meetings
+pub fn Churn.resumed(telling: Telling, swaps: Swaps, meetings: Int, is_rising: Bool) -> Churn {
+  require 0 <= meetings <= all_meetings and last_swap(swaps) <= place_reached(meetings, is_rising)
 
   Churn {
     telling,
+    swaps,
     tug: Tug(),
     sea: Sea.still(),
-    cut: cut_for(telling, treasure_after(telling, meetings) else Treasure.nectar),
+    cut: cut_for(telling, treasure_after(telling, swaps, meetings) else Treasure.nectar),
     meetings,
     ticks_since_meeting: if is_rising { 0 } else { long_ago },
   }
 }
 
-pub fn treasure_after(telling: Telling, meetings: Int) -> Treasure? {
-  telling.order().get(meetings / meetings_to_raise)
+pub fn treasure_after(telling: Telling, swaps: Swaps, meetings: Int) -> Treasure? {
+  order_of(telling, swaps).get(meetings / meetings_to_raise)
 }
+
+// The place in the order of the treasure that's sought or rising.
+pub fn place_reached(meetings: Int, is_rising: Bool) -> Int {
+  meetings / meetings_to_raise - (if is_rising { 1 } else { 0 })
+}
+
+pub fn Churn.order(self) -> List<Treasure> { order_of(@telling, @swaps) }
 
 // The treasures that have left the sea, including one that's still rising.
 pub fn Churn.raised(self) -> List<Treasure> {
@@ -85,27 +98,31 @@ pub fn Churn.raised(self) -> List<Treasure> {
 
   // Each takes three meetings, and keeps its place as the others are added.
   claim 3 * result.size <= @meetings < 3 * (result.size + 1)
-  claim every place, treasure in result { treasure == @telling.order()[place] }
+  claim every place, treasure in result { treasure == @order()[place] }
 
-  @telling.order()[..@meetings / meetings_to_raise]
+  @order()[..@meetings / meetings_to_raise]
 }
 
 pub fn Churn.phase(self) -> Phase {
   // What's shown agrees with what's been raised, and the holes are cut for what's sought.
   claim match result {
     :seeking(treasure) =>
-      treasure == @telling.order()[@raised().size] and @cut == cut_for(@telling, treasure)
+      treasure == @order()[@raised().size] and @cut == cut_for(@telling, treasure)
     :rising(treasure) => @raised().last() == some(treasure)
     :finished => @raised().size == Treasure.all.size
   }
 
   if @rising() is some(treasure) { return :rising(treasure) }
-  if treasure_after(@telling, @meetings) is some(treasure) { :seeking(treasure) } else { :finished }
+  if treasure_after(@telling, @swaps, @meetings) is some(treasure) {
+    :seeking(treasure)
+  } else {
+    :finished
+  }
 }
 
 fn Churn.rising(self) -> Treasure? {
   if @meetings == 0 or @meetings % meetings_to_raise != 0 { return none }
-  treasure = try treasure_after(@telling, @meetings - 1)
+  treasure = try treasure_after(@telling, @swaps, @meetings - 1)
   if @ticks_since_meeting < treasure.rising_ticks() { treasure } else { none }
 }
 
@@ -119,7 +136,7 @@ fn Churn.awaits_meeting(self) -> Bool {
 
 // The churning one tick later, when the hand asks for Vasuki to be drawn out by `wanted`.
 pub fn Churn.after_tick(self, wanted: Int) -> Churn {
-  claim result.telling == @telling
+  claim result.telling == @telling and result.swaps == @swaps
 
   // Only the serpent turns the mountain, and only the mountain stirs the sea.
   claim result.tug == @tug.pulled(wanted)
@@ -135,7 +152,7 @@ pub fn Churn.after_tick(self, wanted: Int) -> Churn {
   claim result.ticks_since_meeting
     == if result.meetings > @meetings { 0 } else { @ticks_since_meeting + 1 }
   claim if result.meetings > @meetings {
-    treasure_after(@telling, @meetings) is some(treasure)
+    treasure_after(@telling, @swaps, @meetings) is some(treasure)
       and @ticks_since_meeting + 1 >= @telling.rhythm(treasure).period / 2
   }
 
@@ -165,7 +182,7 @@ fn Churn.after_meeting(self) -> Churn {
   proved require @meetings < all_meetings
 
   meetings = @meetings + 1
-  cut = match treasure_after(@telling, meetings) {
+  cut = match treasure_after(@telling, @swaps, meetings) {
     some(treasure) if meetings % meetings_to_raise == 0 => cut_for(@telling, treasure)
     else => @cut
   }

@@ -1,6 +1,7 @@
 // Helpers that the tests of the rules share.
 import math { pi }
 import ./churn { Churn }
+import ./order { Swaps }
 import ./plane { mix }
 import ./rhythm { Rhythm }
 import ./serpent { Serpent }
@@ -13,6 +14,9 @@ pub data Goal { telling: Telling, treasure: Treasure }
 
 pub const goals: List<Goal> =
   Telling.all.flat_map(telling => telling.order().map(treasure => Goal { telling, treasure }))
+
+pub const all_swaps: List<Swaps> =
+  List.filled_by(16, n => [n % 2 == 1, n / 2 % 2 == 1, n / 4 % 2 == 1, n / 8 == 1])
 
 pub fn first(treasure: Treasure) -> Goal { Goal { telling: :first, treasure } }
 

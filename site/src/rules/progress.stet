@@ -1,19 +1,27 @@
 // How far a story has got, which is all that's kept of it from one visit to the next.
 import json { Json }
-import ./churn { all_meetings, meetings_to_raise }
+import ./churn { all_meetings, meetings_to_raise, place_reached }
 import ./coils { Twist }
+import ./order { Swaps, last_swap, no_swaps }
 import ./telling { Telling }
 
 // There's no `twist` until the churning begins. Text that breaks the `where` can't be read.
-pub data Progress { telling: Telling, twist: Twist?, meetings: Int, is_rising: Bool }
+pub data Progress {
+  telling: Telling,
+  twist: Twist?,
+  meetings: Int,
+  is_rising: Bool,
+  swaps: Swaps = no_swaps,
+}
   where 0 <= meetings <= all_meetings
     and (meetings == 0 or twist is not none)
     and (not is_rising or (meetings > 0 and meetings % meetings_to_raise == 0))
+    and last_swap(swaps) <= place_reached(meetings, is_rising)
 
 pub Progress is Json { is_saved = true }
 
 pub fn start_of(telling: Telling) -> Progress {
-  Progress { telling, twist: none, meetings: 0, is_rising: false }
+  Progress { telling, twist: none, meetings: 0, is_rising: false, swaps: no_swaps }
 }
 
 // Whatever is missing, unreadable or impossible counts as the first telling's start.

@@ -6,6 +6,7 @@
 // the one that the treasure was cut from, so the player's holes have to line up.
 import ./churn { all_meetings, rehearsed, settling_ticks, ticks_to_cut, treasure_after }
 import ./hand { Hand }
+import ./order { Swaps }
 import ./plane { Point }
 import ./rhythm { Manner }
 import ./sea { Sea, ring_count, widest_turn }
@@ -26,6 +27,7 @@ fn Game.play(edit self, hand: Hand) {
 
 fn Game.meetings(self) -> Int { @story.churn.meetings }
 fn Game.telling(self) -> Telling { @story.churn.telling }
+fn Game.swaps(self) -> Swaps { @story.churn.swaps }
 
 // A pointer that asks for this draw. It aims at the middle of a unit, so rounding can't lose one.
 fn pointer_for(wanted: Int) -> Hand {
@@ -81,7 +83,8 @@ fn make_holes_meet(edit game: Game, manner: Manner) {
 
   meetings = game.meetings()
   let_go(edit game)
-  if game.meetings() == meetings and treasure_after(game.telling(), meetings) is some(treasure) {
+  if game.meetings() == meetings
+      and treasure_after(game.telling(), game.swaps(), meetings) is some(treasure) {
     keep_rhythm(edit game, treasure, manner)
   }
 }
@@ -107,7 +110,7 @@ fn let_go(edit game: Game) {
 // Strokes until the holes meet.
 fn keep_rhythm(edit game: Game, treasure: Treasure, manner: Manner) {
   proved require game.story.act == :churning and game.story.churn.tug.turn == 0
-  proved require treasure_after(game.telling(), game.meetings()) == some(treasure)
+  proved require treasure_after(game.telling(), game.swaps(), game.meetings()) == some(treasure)
 
   claim game.story.act == :churning and game.meetings() == old game.meetings() + 1
   claim game.ticks - old game.ticks < 59 * ticks_per_second
@@ -116,7 +119,7 @@ fn keep_rhythm(edit game: Game, treasure: Treasure, manner: Manner) {
   rhythm = telling.rhythm(treasure)
   for tick in 0..ticks_to_cut(telling, treasure, manner) {
     invariant game.story.act == :churning and game.ticks == old game.ticks + tick
-    invariant game.telling() == telling
+    invariant game.telling() == telling and game.swaps() == old game.swaps()
     invariant game.meetings() == meetings and game.story.churn.ticks_since_meeting >= tick
     invariant game.story.churn.tug == rehearsed(rhythm, manner, tick).0
     invariant are_close(game.story.churn.sea, rehearsed(rhythm, manner, tick).1, slack_after(tick))

@@ -65,7 +65,7 @@ pub fn Story.resumed(kept: Progress) -> Story {
   Story {
     act: :churning,
     winding: Winding.wound(twist),
-    churn: Churn.resumed(kept.telling, kept.meetings, kept.is_rising),
+    churn: Churn.resumed(kept.telling, kept.swaps, kept.meetings, kept.is_rising),
     coach: Coach(0),
     rear: resting_rear,
   }
@@ -77,6 +77,7 @@ pub fn Story.progress(self) -> Progress {
     twist: if @act == :churning { @winding.twist() } else { none },
     meetings: @churn.meetings,
     is_rising: @churn.phase() is :rising(_),
+    swaps: @churn.swaps,
   }
 }
 
@@ -91,6 +92,7 @@ pub fn Story.tick(edit self, hand: Hand) {
 
   // Nothing that's been won is lost.
   claim old @churn.meetings <= @churn.meetings <= old @churn.meetings + 1
+  claim @churn.swaps == old @churn.swaps
   claim @churn.telling == old @churn.telling and not @progress().is_behind(old @progress())
 
   // A wound serpent is never left swimming, and then the churning comes whatever the hand does.
@@ -164,7 +166,9 @@ pub fn Story.sought(self) -> Treasure? {
 
 // The rhythm of the treasure that's sought next. After the last, any gentle one will do.
 pub fn Story.rhythm(self) -> Rhythm {
-  @churn.telling.rhythm(treasure_after(@churn.telling, @churn.meetings) else Treasure.moon)
+  @churn.telling.rhythm(
+    treasure_after(@churn.telling, @churn.swaps, @churn.meetings) else Treasure.moon
+  )
 }
 
 // A lamp shows the pace of the first treasure, and of any other that's proving hard to find.

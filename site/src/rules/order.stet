@@ -1,0 +1,33 @@
+// The order that a telling is played in, once some of its treasures have been put off.
+import ./telling { Telling }
+import ./treasure { Treasure }
+
+// The poison at place 0 and the nectar at place 6 never move, so a treasure can only be put off at
+// places 1 to 4. This says, for each of those, whether it has changed places with the next.
+pub type Swaps = [Bool; 4]
+
+pub const no_swaps: Swaps = [false; 4]
+
+pub fn order_of(telling: Telling, swaps: Swaps) -> List<Treasure> {
+  // The poison comes first, the nectar last, and no treasure is lost or rises twice.
+  claim result.size == Treasure.all.size
+  claim result.first() == some(Treasure.poison) and result.last() == some(Treasure.nectar)
+  claim every treasure: Treasure { result.count(other => other == treasure) == 1 }
+  claim if swaps == no_swaps { result == telling.order() }
+
+  var order = telling.order()
+  for place in 1..=swaps.size {
+    if swaps[place - 1] { order.swap(place, place + 1) }
+  }
+
+  order
+}
+
+// The last place with a swap, or 0 if there's none.
+pub fn last_swap(swaps: Swaps) -> Int {
+  for place in reverse 1..=swaps.size {
+    if swaps[place - 1] { return place }
+  }
+
+  0
+}
