@@ -1,6 +1,6 @@
 // The churning: the tug turns the mountain, the mountain stirs the sea, and each time that the
 // rings' holes meet, the treasure that they picture comes a step closer to lifting out.
-import ./order { Swaps, last_swap, no_swaps, order_of }
+import ./order { Swaps, can_swap_at, last_swap, no_swaps, order_of, swapped_at }
 import ./rhythm { Manner, Rhythm }
 import ./sea { Sea }
 import ./telling { Telling }
@@ -39,8 +39,9 @@ pub type Churn {
   pub readonly cut: Cut,
   pub readonly meetings: Int,
   pub readonly ticks_since_meeting: Int,
+  pub readonly ticks_since_swap: Int,
 }
-  claim 0 <= @meetings <= all_meetings and @ticks_since_meeting >= 0
+  claim 0 <= @meetings <= all_meetings and @ticks_since_meeting >= 0 and @ticks_since_swap >= 0
   claim if treasure_after(@telling, @swaps, @meetings) is some(treasure) {
     @cut == cut_for(@telling, treasure)
   }
@@ -58,6 +59,7 @@ pub fn Churn.new(telling: Telling) -> Churn {
     cut: cut_for(telling, :poison),
     meetings: 0,
     ticks_since_meeting: 0,
+    ticks_since_swap: long_ago,
   }
 }
 
@@ -73,6 +75,7 @@ pub fn Churn.resumed(telling: Telling, swaps: Swaps, meetings: Int, is_rising: B
     cut: cut_for(telling, treasure_after(telling, swaps, meetings) else Treasure.nectar),
     meetings,
     ticks_since_meeting: if is_rising { 0 } else { long_ago },
+    ticks_since_swap: long_ago,
   }
 }
 
@@ -128,10 +131,11 @@ fn Churn.rising(self) -> Treasure? {
 
 pub fn Churn.is_lined_up(self) -> Bool { @cut.distance_from(@sea) <= tolerance }
 
-// The holes stay together for several ticks, and that's only one meeting.
+// The holes stay together for several ticks, and that's only one meeting. After a swap, the sea may
+// be passing through the new picture by chance, and that's no meeting at all.
 fn Churn.awaits_meeting(self) -> Bool {
   :seeking(treasure) = @phase() else return false
-  @ticks_since_meeting >= @telling.rhythm(treasure).period / 2
+  min(@ticks_since_meeting, @ticks_since_swap) >= @telling.rhythm(treasure).period / 2
 }
 
 // The churning one tick later, when the hand asks for Vasuki to be drawn out by `wanted`.
@@ -148,12 +152,15 @@ pub fn Churn.after_tick(self, wanted: Int) -> Churn {
     or result.sea.distance_to(@cut.slowing) <= tolerance
     or result.sea.distance_to(@cut.even) <= tolerance
 
-  // Holes that linger together aren't counted again until half a stroke has passed.
+  // Holes that linger together aren't counted again until half a stroke has passed, and nor are
+  // any for half a stroke after a swap.
+  claim result.ticks_since_swap == @ticks_since_swap + 1
   claim result.ticks_since_meeting
     == if result.meetings > @meetings { 0 } else { @ticks_since_meeting + 1 }
   claim if result.meetings > @meetings {
     treasure_after(@telling, @swaps, @meetings) is some(treasure)
       and @ticks_since_meeting + 1 >= @telling.rhythm(treasure).period / 2
+      and @ticks_since_swap + 1 >= @telling.rhythm(treasure).period / 2
   }
 
   // No stroke cuts a rising short, so Shiva always has time to drink the poison.
@@ -163,7 +170,8 @@ pub fn Churn.after_tick(self, wanted: Int) -> Churn {
 
   // At any other time, holes that have lined up are counted.
   claim if @phase() is :seeking(treasure)
-      and @ticks_since_meeting >= @telling.rhythm(treasure).period / 2 {
+      and @ticks_since_meeting >= @telling.rhythm(treasure).period / 2
+      and @ticks_since_swap >= @telling.rhythm(treasure).period / 2 {
     (result.meetings > @meetings) == (@cut.distance_from(result.sea) <= tolerance)
   }
 
@@ -173,6 +181,7 @@ pub fn Churn.after_tick(self, wanted: Int) -> Churn {
     tug: pulled,
     sea: @sea.stirred(pulled.turn - @tug.turn),
     ticks_since_meeting: @ticks_since_meeting + 1,
+    ticks_since_swap: @ticks_since_swap + 1,
   }
 
   if next.awaits_meeting() and next.is_lined_up() { next.after_meeting() } else { next }
@@ -188,6 +197,22 @@ fn Churn.after_meeting(self) -> Churn {
   }
 
   Churn { ..self, cut, meetings, ticks_since_meeting: 0 }
+}
+
+// Whether the treasure that's sought is free to change places with the next.
+pub fn Churn.can_swap(self) -> Bool {
+  @phase() is :seeking(_)
+    and @meetings % meetings_to_raise == 0
+    and can_swap_at(@meetings / meetings_to_raise)
+}
+
+pub fn Churn.after_swap(self) -> Churn {
+  proved require @can_swap()
+
+  place = @meetings / meetings_to_raise
+  swaps = swapped_at(@swaps, place)
+  cut = cut_for(@telling, order_of(@telling, swaps)[place])
+  Churn { ..self, swaps, cut, ticks_since_swap: 0 }
 }
 
 // A treasure is cut out of the rings as they lie at the far end of a stroke, once they have settled

@@ -8,6 +8,8 @@ pub type Swaps = [Bool; 4]
 
 pub const no_swaps: Swaps = [false; 4]
 
+pub fn can_swap_at(place: Int) -> Bool { 1 <= place <= no_swaps.size }
+
 pub fn order_of(telling: Telling, swaps: Swaps) -> List<Treasure> {
   // The poison comes first, the nectar last, and no treasure is lost or rises twice.
   claim result.size == Treasure.all.size
@@ -30,4 +32,12 @@ pub fn last_swap(swaps: Swaps) -> Int {
   }
 
   0
+}
+
+// A second swap at the same place undoes the first.
+pub fn swapped_at(take swaps: Swaps, place: Int) -> Swaps {
+  require can_swap_at(place)
+
+  swaps[place - 1] = not swaps[place - 1]
+  swaps
 }

@@ -121,6 +121,7 @@ fn keep_rhythm(edit game: Game, treasure: Treasure, manner: Manner) {
     invariant game.story.act == :churning and game.ticks == old game.ticks + tick
     invariant game.telling() == telling and game.swaps() == old game.swaps()
     invariant game.meetings() == meetings and game.story.churn.ticks_since_meeting >= tick
+    invariant game.story.churn.ticks_since_swap >= tick
     invariant game.story.churn.tug == rehearsed(rhythm, manner, tick).0
     invariant are_close(game.story.churn.sea, rehearsed(rhythm, manner, tick).1, slack_after(tick))
     invariant tick < settling_ticks or not game.story.churn.is_lined_up()

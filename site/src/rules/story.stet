@@ -176,6 +176,50 @@ pub fn Story.is_lamp_lit(self) -> Bool {
   @churn.raised().is_empty() or @coach.strokes >= unaided_strokes
 }
 
+pub fn Story.can_put_off(self) -> Bool {
+  // It takes the lamp, and holes that haven't met. The poison stays first, and the nectar last.
+  claim result == (@sought() is some(treasure)
+    and @is_lamp_lit()
+    and @churn.meetings == 3 * @churn.raised().size
+    and treasure is not :poison | :nectar
+    and @churn.order()[@churn.raised().size + 1] != :nectar)
+
+  @is_lamp_lit() and @churn.can_swap()
+}
+
+// The treasure that's sought changes places with the next.
+pub fn Story.put_off(edit self) {
+  spec place = old @churn.raised().size
+  spec was = old @churn.order()
+  claim if old @can_put_off() {
+    @sought() == some(was[place + 1]) and @churn.order()[place + 1] == was[place]
+  } else {
+    identical(self, old self)
+  }
+
+  claim every other, treasure in was {
+    other == place or other == place + 1 or @churn.order()[other] == treasure
+  }
+
+  // It wins no meeting, loses none, and changes nothing that has been raised.
+  claim @churn.meetings == old @churn.meetings and @churn.raised() == old @churn.raised()
+  claim @progress() == Progress { ..old @progress(), swaps: @churn.swaps }
+
+  // Vasuki and the sea go on as they were, and the strokes and the advice start afresh.
+  claim @churn.tug == old @churn.tug and @churn.sea == old @churn.sea
+  claim identical(@winding, old @winding) and identical(@rear, old @rear)
+  claim if old @can_put_off() {
+    @coach.strokes == 0 and @coach.advice is none and not @is_lamp_lit()
+  }
+
+  // The wait that keeps the sea from winning a meeting by chance begins now.
+  claim if old @can_put_off() { @churn.ticks_since_swap == 0 }
+
+  if not @can_put_off() { return }
+  @churn = @churn.after_swap()
+  @coach = Coach(@churn.tug.turn)
+}
+
 // This goes from 0, while he swims free, to 1, once both teams have hold of him.
 pub fn Story.tightness(self) -> F64 {
   match @act {
