@@ -1,5 +1,5 @@
 // What the page says at each point of the story.
-import ./rules/churn { meetings_to_raise }
+import ./rules/churn { Churn, meetings_to_raise }
 import ./rules/coach { Advice }
 import ./rules/story { Story }
 import ./rules/telling { Telling }
@@ -29,7 +29,10 @@ pub fn caption(story: Story) -> Caption {
 fn churning_caption(story: Story) -> Caption {
   telling = story.churn.telling
   match story.churn.phase() {
-    :seeking(treasure) => Caption { headline: clue(telling, treasure), detail: hint(story) }
+    :seeking(treasure) => Caption {
+      headline: clue(telling, treasure, is_slower(story.churn, treasure)),
+      detail: hint(story),
+    }
     :rising(treasure) => Caption { headline: title(treasure), detail: legend(treasure) }
     :finished => Caption {
       headline: if telling.next() is none {
@@ -81,25 +84,36 @@ pub table name(telling: Telling) -> Str {
   :third  => "Third telling"
 }
 
-// "Brisk" is about 2 seconds a stroke, "easy" 3, "unhurried" 4, and "slow" 5 or more.
-table clue(telling: Telling, treasure: Treasure) -> Str {
-  _       | :poison   => "Something dark lies near. Brisk strokes will stir it."
-  _       | :conch    => "Something small lies close in. Make short, quick strokes."
-  :first  | :moon     => "Something pale lies further out. Slow to an easy swing."
-  :first  | :cow      => "Something gentle waits for long, unhurried strokes."
-  :first  | :elephant => "Something vast reaches the outer rings. Go long and slow."
-  :first  | :tree     => "Something is rooted deep. Pull long and briskly."
-  :first  | :nectar   => "One thing remains. Draw as slowly as a deep breath."
-  :second | :tree     => "Something is rooted deep. Pull long, with an easy swing."
-  :second | :elephant => "Something vast lies further out. Go long and unhurried."
-  :second | :moon     => "Something pale lies nearer in. Quicken to a brisk swing."
-  :second | :cow      => "Something gentle waits for long, slow strokes."
-  :second | :nectar   => "One thing remains. Draw as slowly as your deepest breath."
-  :third  | :elephant => "Something vast lies far out. Go long and very slow."
-  :third  | :moon     => "Something pale lies nearer in. Make unhurried strokes."
-  :third  | :tree     => "Something is rooted deep. Pull long and very briskly."
-  :third  | :cow      => "Something gentle waits for a long, easy swing."
-  :third  | :nectar   => "One thing remains. Draw long, unhurried strokes."
+// Whether a treasure takes slower strokes than the one that rose last.
+fn is_slower(churn: Churn, treasure: Treasure) -> Bool {
+  last = churn.raised().last() else return false
+  churn.telling.milliseconds(treasure) > churn.telling.milliseconds(last)
+}
+
+// "Brisk" is about 2 seconds a stroke, "easy" 3, "unhurried" 4, and "slow" 5 or more. A changed
+// order can make a comparison false, and then the clue does without it.
+table clue(telling: Telling, treasure: Treasure, is_slower: Bool) -> Str {
+  _       | :poison   | _     => "Something dark lies near. Brisk strokes will stir it."
+  _       | :conch    | _     => "Something small lies close in. Make short, quick strokes."
+  :first  | :moon     | true  => "Something pale lies further out. Slow to an easy swing."
+  :first  | :moon     | false => "Something pale waits for an easy swing."
+  :first  | :cow      | _     => "Something gentle waits for long, unhurried strokes."
+  :first  | :elephant | _     => "Something vast reaches the outer rings. Go long and slow."
+  :first  | :tree     | _     => "Something is rooted deep. Pull long and briskly."
+  :first  | :nectar   | _     => "One thing remains. Draw as slowly as a deep breath."
+  :second | :tree     | _     => "Something is rooted deep. Pull long, with an easy swing."
+  :second | :elephant | true  => "Something vast lies further out. Go long and unhurried."
+  :second | :elephant | false => "Something vast waits for long, unhurried strokes."
+  :second | :moon     | false => "Something pale lies nearer in. Quicken to a brisk swing."
+  :second | :moon     | true  => "Something pale waits for a brisk swing."
+  :second | :cow      | _     => "Something gentle waits for long, slow strokes."
+  :second | :nectar   | _     => "One thing remains. Draw as slowly as your deepest breath."
+  :third  | :elephant | _     => "Something vast lies far out. Go long and very slow."
+  :third  | :moon     | false => "Something pale lies nearer in. Make unhurried strokes."
+  :third  | :moon     | true  => "Something pale waits for unhurried strokes."
+  :third  | :tree     | _     => "Something is rooted deep. Pull long and very briskly."
+  :third  | :cow      | _     => "Something gentle waits for a long, easy swing."
+  :third  | :nectar   | _     => "One thing remains. Draw long, unhurried strokes."
 }
 
 table title(treasure: Treasure) -> Str {

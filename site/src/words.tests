@@ -1,6 +1,10 @@
+import ./rules/coils { Twist }
 import ./rules/hand { Hand }
+import ./rules/order { Swaps, last_swap, no_swaps, order_of }
 import ./rules/plane { point }
-import ./rules/playing { Goal, Stroke, Style, even_stroke, first, goals, stroke_for, styles }
+import ./rules/playing {
+  Goal, Stroke, Style, all_swaps, even_stroke, first, goals, stroke_for, styles,
+}
 import ./rules/progress { Progress }
 import ./rules/telling { Telling }
 import ./rules/tug { to_pixels }
@@ -514,10 +518,18 @@ const pace_words = [
   ("unhurried", 3500, 4500), (" slow", 4700, 8000),
 ]
 
+// The headline as the search begins for the treasure at this place.
+fn clue_at(telling: Telling, place: Int, swaps: Swaps = no_swaps) -> Text {
+  (meetings, twist) = (meetings_to_raise * place, Twist.clockwise)
+  caption(Story.resumed(Progress { telling, twist, meetings, is_rising: false, swaps })).headline
+}
+
 test "each clue has one word for its pace, and any comparison with the last treasure is true" {
-  (telling, place) = (each(Telling.all), each(0..7))
-  (treasure, previous) = (telling.order()[place], telling.order()[max(place - 1, 0)])
-  (words, time) = (clue(telling, treasure).lower_ascii(), telling.milliseconds(treasure))
+  (telling, swaps) = (each(Telling.all), each(all_swaps))
+  (order, place) = (order_of(telling, swaps), each(last_swap(swaps)..7))
+  (treasure, previous) = (order[place], order[max(place - 1, 0)])
+  words = clue_at(telling, place, swaps: swaps).lower_ascii()
+  time = telling.milliseconds(treasure)
   paces = pace_words.filter(((word, _, _)) => words.replace("slow to", "").contains(word))
   expect paces.size == 1 and paces[0].1 <= time <= paces[0].2
 
@@ -528,4 +540,11 @@ test "each clue has one word for its pace, and any comparison with the last trea
   if words.contains("quicken") or words.contains("nearer in") {
     expect time < telling.milliseconds(previous)
   }
+}
+
+test "in the usual order, the clues that compare still do" {
+  expect clue_at(:first, 1) == "Something pale lies further out. Slow to an easy swing."
+  expect clue_at(:second, 3) == "Something vast lies further out. Go long and unhurried."
+  expect clue_at(:second, 4) == "Something pale lies nearer in. Quicken to a brisk swing."
+  expect clue_at(:third, 2) == "Something pale lies nearer in. Make unhurried strokes."
 }
