@@ -24,6 +24,7 @@ main {
 
 .stage {
   position: relative;
+  container-type: size;
   outline: 2px solid var(--gold);
 }
 
@@ -56,6 +57,25 @@ canvas {
   .again {
     inset: auto auto 1.5rem 50%;
     translate: -50%;
+  }
+}
+
+/* It lies in the deep water, away from the track, and high enough to clear the notice below. */
+.another {
+  position: absolute;
+  right: 2%;
+  bottom: 1.25rem;
+}
+
+/* A picture that's nearly square has its track down there (see layout.fit), so it lies higher. */
+@container (4 / 5 < aspect-ratio < 6 / 5) {
+  .another {
+    bottom: calc(50% - 12.5cqw);
+    max-width: 35cqw;
+    padding-block: 0;
+    padding-inline: 0.5rem;
+    line-height: 1.1;
+    white-space: normal;
   }
 }
 

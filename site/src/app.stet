@@ -33,6 +33,9 @@ view Page() {
       if play.story.next_telling() is not none {
         <button class="primary again" on.click={play.tell_again()}>"Tell it again"</button>
       }
+      if play.story.can_put_off() {
+        <button class="primary another" on.click={play.put_off()}>"Try another first"</button>
+      }
       <p class="unkept" role="status">
         if keeping.has_failed { "The story can't be kept in this browser." }
       </p>

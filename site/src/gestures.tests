@@ -1,7 +1,7 @@
 // What the page tests do with the pointer, and how they look at the canvas.
 import json
 import math { tau }
-import test_tabs { BrowserTab, TestColor, css, open_blank_tab, wait }
+import test_tabs { BoundingBox, BrowserTab, TestColor, css, open_blank_tab, wait }
 import ./layout
 import ./rules/plane { Point }
 import ./rules/progress { Progress }
@@ -41,6 +41,15 @@ pub fn find_track(tab: BrowserTab) -> (Point, F64) {
   box = tab.bounding_box(css("canvas"))
   fitted = layout.fit(box.width, box.height)
   (fitted.origin + fitted.track.rest * fitted.scale, fitted.track.size * fitted.scale)
+}
+
+// Where a part of the stage is in the window.
+pub fn in_window(tab: BrowserTab, top_left: Point, bottom_right: Point) -> BoundingBox {
+  canvas = tab.bounding_box(css("canvas"))
+  fitted = layout.fit(canvas.width, canvas.height)
+  (corner, size) =
+    (fitted.origin + top_left * fitted.scale, (bottom_right - top_left) * fitted.scale)
+  BoundingBox { x: canvas.x + corner.x, y: canvas.y + corner.y, width: size.x, height: size.y }
 }
 
 pub fn point_to(tab: BrowserTab, x: F64, y: F64) {
@@ -100,6 +109,14 @@ pub fn even_stroke(tab: BrowserTab, length: F64, time: Duration) {
 
 // The headline, and the line below it.
 pub fn caption(tab: BrowserTab) -> List<Text> { tab.texts(css(".inscription p")) }
+
+// How full each bead is, in percent.
+pub fn beads(tab: BrowserTab) -> List<Int> {
+  List.filled_by(7, i => {
+    style = tab.attribute(css(".tally span:nth-child({i + 1})"), "style") else ""
+    [0, 33, 66, 100].first_where(full => style.contains("100% {full}%")) else panic("{style}")
+  })
+}
 
 pub fn wind_by_key(tab: BrowserTab) {
   tab.key_down("left")

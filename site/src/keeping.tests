@@ -1,7 +1,7 @@
 // Reloads, other tabs, and a browser that won't save.
 import test_tabs { BrowserTab, TestColor, becomes_true, css, role, wait }
 import ./gestures {
-  after, caption, circle, color_at, is_serpent_at, key_stroke, key_times, open_page, point_to,
+  after, beads, caption, circle, color_at, is_serpent_at, key_stroke, key_times, open_page, point_to,
   raise_by_key, reload, wind, wind_by_key,
 }
 
@@ -14,14 +14,6 @@ const unkept = "The story can't be kept in this browser."
 
 fn open_small(kept: Progress? = none) -> BrowserTab {
   open_page(width: 800, height: 400, kept: kept)
-}
-
-// How full each bead is, in percent.
-fn beads(tab: BrowserTab) -> List<Int> {
-  List.filled_by(7, i => {
-    style = tab.attribute(css(".tally span:nth-child({i + 1})"), "style") else ""
-    [0, 33, 66, 100].first_where(full => style.contains("100% {full}%")) else panic("{style}")
-  })
 }
 
 fn meetings(tab: BrowserTab) -> Int { beads(tab).sum(full => (full + 1) / 33) }

@@ -20,6 +20,11 @@ pub fn tell_again() {
   keeping.save(@story.progress())
 }
 
+pub fn put_off() {
+  @story.put_off()
+  keeping.save(@story.progress())
+}
+
 pub fn hear(input: Input) { @hand = @hand.after(input) }
 
 // A key that's let go in another window is never reported.

@@ -1,9 +1,8 @@
 // The three tellings, as the page plays them.
 import json
-import test_tabs { BoundingBox, BrowserTab, TestColor, css, open_blank_tab, wait }
-import ./gestures { after, caption, circle, color_at, open_page, raise_by_key, reload, wind_by_key }
-import ./layout
-import ./rules/plane { Point, point }
+import test_tabs { BrowserTab, TestColor, css, open_blank_tab, wait }
+import ./gestures { after, caption, circle, color_at, in_window, open_page, raise_by_key, reload, wind_by_key }
+import ./rules/plane { point }
 import ./rules/progress { start_of }
 import ./rules/telling { Telling }
 
@@ -101,15 +100,6 @@ test "a later telling that's left before the churning opens at its own start" {
   expect caption(tab)[0] == "Once more around."
   reload(tab)
   expect telling_shown(tab) == "Second telling" and caption(tab)[0] == lead_him
-}
-
-// Where a part of the stage is in the window.
-fn in_window(tab: BrowserTab, top_left: Point, bottom_right: Point) -> BoundingBox {
-  canvas = tab.bounding_box(css("canvas"))
-  fitted = layout.fit(canvas.width, canvas.height)
-  (corner, size) =
-    (fitted.origin + top_left * fitted.scale, (bottom_right - top_left) * fitted.scale)
-  BoundingBox { x: canvas.x + corner.x, y: canvas.y + corner.y, width: size.x, height: size.y }
 }
 
 test "the telling's name and its button cover nothing, and the picture keeps its size" {

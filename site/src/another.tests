@@ -1,0 +1,302 @@
+// "Try another first", as the page plays it.
+import json
+import test_tabs { BrowserTab, TestColor, css, open_blank_tab, wait }
+import ./gestures {
+  after, beads, caption, color_at, even_stroke, find_track, in_window, open_page, raise_by_key,
+  reload, stroke, wind_by_key,
+}
+import ./layout
+import ./rules/plane { point }
+import ./rules/progress { Progress }
+import ./rules/treasure { Treasure }
+
+with test_tabs
+
+const another = "Try another first"
+const seek_cow = "Something gentle waits for long, unhurried strokes."
+
+fn open_small(kept: Progress? = none) -> BrowserTab {
+  open_page(width: 800, height: 400, kept: kept)
+}
+
+fn make_wrong_strokes(tab: BrowserTab, sought: Treasure, times: Int) {
+  for _ in 0..times { even_stroke(tab, F64(sought.pixels), 1200ms) }
+}
+
+fn put_off(tab: BrowserTab, sought: Treasure) {
+  make_wrong_strokes(tab, sought, 8)
+  tab.click(another)
+}
+
+// Raises each of these by the key, at its pace, and waits for it to rise.
+fn expect_to_raise(tab: BrowserTab, treasures: [(Str, Duration)]) {
+  for (name, time) in treasures {
+    title = raise_by_key(tab, time)
+    expect title.contains(name) and not tab.is_visible(another)
+    while caption(tab)[0] == title { wait(1s) }
+  }
+}
+
+// Looks along the track for the lamp's red flame, which hangs below it.
+fn is_lamp_drawn(tab: BrowserTab) -> Bool {
+  (near, size) = find_track(tab)
+  List
+    .filled_by(
+      65,
+      i => tab.color_at(css("canvas"), near.x - 4.0 * F64(i) * size, near.y + 30.0 * size),
+    )
+    .any(color => color.r > 200 and color.g < 120)
+}
+
+// Whether the moon, Shiva's crescent and the elephant are in the sky.
+fn has_moon(tab: BrowserTab) -> Bool { color_at(tab, -716.0, -432.0).b > 200 }
+fn has_crescent(tab: BrowserTab) -> Bool { color_at(tab, 723.0, -475.0).b > 200 }
+fn has_elephant(tab: BrowserTab) -> Bool { color_at(tab, 276.0, -386.0).b > 230 }
+
+test "the moon is put off for the cow, and is then sought with a clue that's true" {
+  set_time_limit(10m)
+  tab = open_page(kept: after(3))
+  make_wrong_strokes(tab, :moon, 2)
+  expect not tab.is_visible(another)
+  make_wrong_strokes(tab, :moon, 6)
+  expect is_lamp_drawn(tab)
+  tab.click(another)
+  expect caption(tab) == [seek_cow, "Go from flag to flag, and watch the holes."]
+  wait(5s)
+  expect not is_lamp_drawn(tab) and not tab.is_visible(another)
+  expect beads(tab) == [100, 0, 0, 0, 0, 0, 0]
+
+  for _ in 0..6 { even_stroke(tab, 220.0, 4s) }
+  expect tab.name_of(css("canvas")).ends_with("the poison; Kamadhenu, the cow of plenty.")
+  wait(7s)
+  expect beads(tab) == [100, 100, 0, 0, 0, 0, 0] and color_at(tab, -507.0, -464.0).r > 200
+  expect not has_moon(tab) and not has_crescent(tab)
+  expect caption(tab)[0] == "Something pale waits for an easy swing."
+  expect_to_raise(tab, [("moon", 2900ms)])
+  expect has_moon(tab) and has_crescent(tab)
+
+  tab.resize(568, 320)
+  expect_to_raise(tab, [("conch", 1200ms), ("elephant", 4800ms), ("tree", 2300ms), ("nectar", 6s)])
+}
+
+// A line through the five treasures and Shiva's crescent, and one through the morning below them.
+fn sky(tab: BrowserTab) -> List<TestColor> {
+  tab.set_reduced_motion(true)
+  wait(400ms)
+  [-470.0, -425.0].flat_map(y => List.filled_by(45, i => color_at(tab, 40.0 * F64(i - 22), y)))
+}
+
+test "the moon is put off three times, and the sky ends as it always does" {
+  set_time_limit(10m)
+  usual = open_small(kept: after(21))
+  usual_sky = sky(usual)
+  usual.close()
+
+  tab = open_small(kept: after(3))
+  for instead in [("cow", 4s), ("conch", 1200ms), ("elephant", 4800ms)] {
+    expect caption(tab)[0].starts_with("Something pale")
+    put_off(tab, :moon)
+    expect_to_raise(tab, [instead])
+  }
+
+  expect_to_raise(tab, [("moon", 2900ms), ("tree", 2300ms), ("nectar", 6s)])
+  wait(10s)
+  expect sky(tab) == usual_sky
+}
+
+test "putting off the one that took a treasure's place brings back the usual order" {
+  set_time_limit(10m)
+  tab = open_page(width: 568, height: 320, kept: after(3, telling: :third))
+  put_off(tab, :elephant)
+  expect caption(tab)[0] == "Something pale waits for unhurried strokes."
+  put_off(tab, :moon)
+  expect caption(tab)[0] == "Something vast lies far out. Go long and very slow."
+  expect tab.stored(:local, "story") == json.encode(after(3, telling: :third))
+  expect_to_raise(tab, [
+    ("elephant", 6s),
+    ("moon", 4s),
+    ("tree", 1800ms),
+    ("cow", 3s),
+    ("conch", 1200ms),
+    ("nectar", 4400ms),
+  ])
+}
+
+test "there's no button once the holes have met, though the lamp is lit, nor during a rising" {
+  set_time_limit(3m)
+  tab = open_small(kept: after(7))
+  make_wrong_strokes(tab, :cow, 8)
+  expect is_lamp_drawn(tab) and not tab.is_visible(another)
+  expect raise_by_key(tab, 4s) == "Kamadhenu, the cow of plenty"
+  while caption(tab)[0].contains("cow") {
+    expect not tab.is_visible(another)
+    stroke(tab, 220.0, 400ms)
+  }
+}
+
+test "there's none for the poison, the nectar, or the treasure just before the nectar" {
+  set_time_limit(3m)
+  tab = open_small(kept: after(each(0, 15, 18)))
+  for _ in 0..8 { stroke(tab, 30.0, 400ms) }
+  expect is_lamp_drawn(tab) and not tab.is_visible(another)
+}
+
+test "a return finds the changed order, and the next telling has its usual one" {
+  set_time_limit(10m)
+  tab = open_page(kept: after(9, telling: :second))
+  put_off(tab, :elephant)
+  reload(tab)
+  expect caption(tab)[0] == "Something pale waits for a brisk swing."
+  expect beads(tab) == [100, 100, 100, 0, 0, 0, 0]
+  for _ in 0..6 { stroke(tab, 190.0, 2200ms) }
+  expect caption(tab)[0] == "Chandra, the moon"
+  wait(7s)
+  reload(tab)
+  expect has_moon(tab) and not has_elephant(tab)
+  expect caption(tab)[0] == "Something vast lies further out. Go long and unhurried."
+  expect_to_raise(tab, [("elephant", 3600ms)])
+  expect has_elephant(tab)
+
+  tab.resize(568, 320)
+  expect_to_raise(tab, [("cow", 5200ms), ("nectar", 7600ms)])
+  tab.click("Tell it again")
+  wind_by_key(tab)
+  expect_to_raise(tab, [
+    ("poison", 1800ms),
+    ("elephant", 6s),
+    ("moon", 4s),
+    ("tree", 1800ms),
+    ("cow", 3s),
+    ("conch", 1200ms),
+  ])
+}
+
+test "beginning again starts in the usual order" {
+  set_time_limit(3m)
+  tab = open_small(kept: after(3))
+  put_off(tab, :moon)
+  tab.click("Begin again")
+  tab.click("Return it to the sea")
+  wind_by_key(tab)
+  expect_to_raise(tab, [("poison", 1800ms), ("moon", 2900ms)])
+}
+
+test "a story that was kept before there were changed orders opens where it was left" {
+  set_time_limit(3m)
+  tab = open_page()
+  tab.store(
+    :local,
+    "story",
+    `{"telling":"first","twist":"clockwise","meetings":7,"is_rising":false}`,
+  )
+  reload(tab)
+  expect has_moon(tab) and caption(tab)[0] == seek_cow and beads(tab) == [100, 100, 33, 0, 0, 0, 0]
+}
+
+test "a press in a tab that's behind leaves the further story kept" {
+  set_time_limit(3m)
+  (behind, ahead) = (open_small(kept: after(3)), open_small(kept: after(9)))
+  ahead.hide()
+  put_off(behind, :moon)
+  expect caption(behind)[0] == seek_cow
+  behind.hide()
+  tab = open_small()
+  expect beads(tab) == [100, 100, 100, 0, 0, 0, 0]
+    and caption(tab)[0].starts_with("Something small")
+  expect tab.stored(:local, "story") == json.encode(after(9))
+}
+
+test "of two level tabs the later press is kept, and no press brings back a wiped story" {
+  set_time_limit(5m)
+  (first, second) = (open_small(kept: after(3)), open_small())
+  for _ in 0..8 {
+    for tab in [first, second] { tab.key_down("left") }
+    wait(600ms)
+    for tab in [first, second] { tab.key_up("left") }
+    wait(600ms)
+  }
+
+  changed = json.encode(Progress { ..after(3), swaps: [true, false, false, false] })
+  for tab in [first, second] { tab.click(another) }
+  expect first.stored(:local, "story") == changed
+  second.hide()
+  put_off(first, :cow)
+  expect first.stored(:local, "story") == json.encode(after(3))
+
+  first.click("Begin again")
+  first.click("Return it to the sea")
+  first.hide()
+  second.show()
+  put_off(second, :cow)
+  expect second.stored(:local, "story") is none
+}
+
+fn expect_button_covers_nothing(tab: BrowserTab, width: Int, height: Int) {
+  (canvas, button) = (tab.bounding_box(css("canvas")), tab.bounding_box(another))
+  track = layout.fit(canvas.width, canvas.height).track
+
+  // Every figure stands on the banks or above them, but for the tortoise, who's over the place
+  // where the holes meet. A flag reaches 34 pixels out and 47 up, and the lamp 34 out and 75 down.
+  parts = [
+    in_window(tab, point(-950.0, -1300.0), point(950.0, 10.0)),
+    in_window(tab, point(-230.0, 10.0), point(230.0, 510.0)),
+    in_window(
+      tab,
+      track.rest - point(284.0, 47.0) * track.size,
+      track.rest + point(34.0, 75.0) * track.size,
+    ),
+  ] + ["footer", ".unkept"].map(part => tab.bounding_box(css(part)))
+  expect not parts.any(part => part.overlaps(button))
+  expect button.x >= 0.0 and button.x + button.width <= F64(width)
+  expect button.y >= 0.0 and button.y + button.height <= F64(height)
+}
+
+// The first telling's elephant is sought.
+fn open_sized(width: Int, height: Int, is_touched: Bool) -> BrowserTab {
+  tab = open_blank_tab()
+  if is_touched { tab.add_touch_screen() }
+  tab.store(:local, "story", json.encode(after(12)))
+  tab.resize(width, height)
+  tab.visit("/")
+  tab.set_frame_rate(5)
+  wait(400ms)
+  tab
+}
+
+test "the button covers nothing, the picture keeps its size, and the keyboard can press it" {
+  set_time_limit(3m)
+  (width, height) = each((1280, 800), (568, 320), (390, 800), (320, 568))
+  tab = open_sized(width, height, width < 1280)
+  picture = tab.bounding_box(css("canvas"))
+  make_wrong_strokes(tab, :elephant, 8)
+  expect tab.bounding_box(css("canvas")) == picture
+  expect_button_covers_nothing(tab, width, height)
+
+  tab.press("tab")
+  expect tab.is_focused(another)
+  tab.press("enter")
+  expect caption(tab)[0] == "Something is rooted deep. Pull long and briskly."
+
+  // The bead goes to the far flag.
+  tab.key_down("left")
+  wait(1200ms)
+  (near, size) = find_track(tab)
+  expect tab.color_at(css("canvas"), near.x - 250.0 * size, near.y)
+    == TestColor { r: 47, g: 165, b: 131, a: 255 }
+}
+
+test "it covers nothing in a window of any shape, even if the story can't be kept" {
+  set_time_limit(5m)
+  tab = open_sized(568, 320, each(true, false))
+  tab.set_storage_full(true)
+  put_off(tab, :elephant)
+  make_wrong_strokes(tab, :tree, 8)
+  expect tab.is_visible("The story can't be kept in this browser.")
+  for width in [320, 332, 360, 420, 470, 500, 568, 640, 759, 768, 900, 1050, 1920] {
+    for height in [320, 440, 519, 520, 568, 600, 660, 740, 860, 1024, 1400] {
+      if max(width, height) < 568 { continue }
+      tab.resize(width, height)
+      expect_button_covers_nothing(tab, width, height)
+    }
+  }
+}
