@@ -243,15 +243,23 @@ dialog {
     font-size: min(0.92rem, 2.6vw);
   }
 
-  /* On a touch screen the buttons are taller, and leave 28 pixels for these two. */
   .telling {
-    padding-top: 3px;
+    padding-top: 2px;
     font-size: 12px;
     line-height: 1;
   }
 
   .tally {
-    padding-top: 1px;
+    margin-top: 4px;
+    padding-top: 0;
+  }
+
+  /* On a touch screen the buttons are taller, and leave 28 pixels for the name and the beads. */
+  @media (pointer: coarse) {
+    .tally span {
+      width: 10px;
+      height: 10px;
+    }
   }
 
   h1 {

@@ -1,7 +1,9 @@
 // The three tellings, as the page plays them.
 import json
 import test_tabs { BrowserTab, TestColor, css, open_blank_tab, wait }
-import ./gestures { after, caption, circle, color_at, in_window, open_page, raise_by_key, reload, wind_by_key }
+import ./gestures {
+  after, caption, circle, color_at, in_window, open_page, raise_by_key, reload, wind_by_key,
+}
 import ./rules/plane { point }
 import ./rules/progress { start_of }
 import ./rules/telling { Telling }
@@ -127,4 +129,15 @@ test "the telling's name and its button cover nothing, and the picture keeps its
   for box in [name, button] + parts[2..] {
     expect box.x >= 0.0 and box.x + box.width <= F64(width) and box.y + box.height <= F64(height)
   }
+}
+
+test "on a small sideways phone, there's a gap between the telling's name and the beads" {
+  set_time_limit(3m)
+  tab = open_blank_tab()
+  if each(true, false) { tab.add_touch_screen() }
+  tab.resize(568, 320)
+  tab.visit("/")
+  (name, bead) =
+    (tab.bounding_box(css(".telling")), tab.bounding_box(css(".tally span:first-child")))
+  expect bead.y - (name.y + name.height) >= 4.0
 }
