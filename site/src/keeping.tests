@@ -1,8 +1,8 @@
 // Reloads, other tabs, and a browser that won't save.
 import test_tabs { BrowserTab, TestColor, becomes_true, css, role, wait }
 import ./gestures {
-  after, beads, caption, circle, color_at, is_serpent_at, key_stroke, key_times, open_page, point_to,
-  raise_by_key, reload, wind, wind_by_key,
+  after, beads, caption, circle, color_at, is_serpent_at, key_stroke, key_times, open_page,
+  point_to, raise_by_key, reload, wind, wind_by_key,
 }
 
 with test_tabs

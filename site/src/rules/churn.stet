@@ -212,7 +212,7 @@ pub fn Churn.after_swap(self) -> Churn {
   place = @meetings / meetings_to_raise
   swaps = swapped_at(@swaps, place)
   cut = cut_for(@telling, order_of(@telling, swaps)[place])
-  Churn { ..self, swaps, cut, ticks_since_swap: 0 }
+  Churn { ..copy self, swaps, cut, ticks_since_swap: 0 }
 }
 
 // A treasure is cut out of the rings as they lie at the far end of a stroke, once they have settled

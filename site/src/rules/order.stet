@@ -16,6 +16,7 @@ pub fn order_of(telling: Telling, swaps: Swaps) -> List<Treasure> {
   claim result.first() == some(Treasure.poison) and result.last() == some(Treasure.nectar)
   claim every treasure: Treasure { result.count(other => other == treasure) == 1 }
   claim if swaps == no_swaps { result == telling.order() }
+  claim every place in 0..7 { result[place] == telling.order()[usual_place(swaps, place)] }
 
   var order = telling.order()
   for place in 1..=swaps.size {
@@ -25,8 +26,23 @@ pub fn order_of(telling: Telling, swaps: Swaps) -> List<Treasure> {
   order
 }
 
+// A treasure either comes forward by one place, or is carried back by the swaps just before it.
+spec fn usual_place(swaps: Swaps, place: Int) -> Int {
+  if has_swap(swaps, place) { return place + 1 }
+  if not has_swap(swaps, place - 1) { return place }
+  if not has_swap(swaps, place - 2) { return place - 1 }
+  if not has_swap(swaps, place - 3) { return place - 2 }
+  if not has_swap(swaps, place - 4) { place - 3 } else { place - 4 }
+}
+
+spec fn has_swap(swaps: Swaps, place: Int) -> Bool { 1 <= place <= 4 and swaps[place - 1] }
+
 // The last place with a swap, or 0 if there's none.
 pub fn last_swap(swaps: Swaps) -> Int {
+  claim 0 <= result <= swaps.size and (result == 0) == (swaps == no_swaps)
+  claim result == 0 or has_swap(swaps, result)
+  claim every place in 1..=swaps.size { place <= result or not has_swap(swaps, place) }
+
   for place in reverse 1..=swaps.size {
     if swaps[place - 1] { return place }
   }

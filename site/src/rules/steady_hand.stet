@@ -4,7 +4,9 @@
 //
 // Two seas that get the same strokes draw together. One of them is the player's, and the other is
 // the one that the treasure was cut from, so the player's holes have to line up.
-import ./churn { all_meetings, rehearsed, settling_ticks, ticks_to_cut, treasure_after }
+import ./churn {
+  all_meetings, cut_for, rehearsed, settling_ticks, ticks_to_cut, tolerance, treasure_after,
+}
 import ./hand { Hand }
 import ./order { Swaps }
 import ./plane { Point }
@@ -122,6 +124,7 @@ fn keep_rhythm(edit game: Game, treasure: Treasure, manner: Manner) {
     invariant game.telling() == telling and game.swaps() == old game.swaps()
     invariant game.meetings() == meetings and game.story.churn.ticks_since_meeting >= tick
     invariant game.story.churn.ticks_since_swap >= tick
+    invariant game.story.churn.cut == cut_for(telling, treasure)
     invariant game.story.churn.tug == rehearsed(rhythm, manner, tick).0
     invariant are_close(game.story.churn.sea, rehearsed(rhythm, manner, tick).1, slack_after(tick))
     invariant tick < settling_ticks or not game.story.churn.is_lined_up()
@@ -142,6 +145,11 @@ fn keep_rhythm(edit game: Game, treasure: Treasure, manner: Manner) {
   }
 
   proof slack_runs_out(ticks_to_cut(telling, treasure, manner))
+
+  // By now the holes would have met, so the loop never gets this far.
+  spec settled = rehearsed(rhythm, manner, ticks_to_cut(telling, treasure, manner)).1
+  prove settled == game.story.churn.cut.slowing or settled == game.story.churn.cut.even
+  prove game.story.churn.sea.distance_to(settled) <= tolerance
 }
 
 // A difference between two seas travels outward, so each ring is allowed more than the last.

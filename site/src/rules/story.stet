@@ -178,11 +178,12 @@ pub fn Story.is_lamp_lit(self) -> Bool {
 
 pub fn Story.can_put_off(self) -> Bool {
   // It takes the lamp, and holes that haven't met. The poison stays first, and the nectar last.
-  claim result == (@sought() is some(treasure)
-    and @is_lamp_lit()
-    and @churn.meetings == 3 * @churn.raised().size
-    and treasure is not :poison | :nectar
-    and @churn.order()[@churn.raised().size + 1] != :nectar)
+  claim result
+    == (@sought() is some(treasure)
+      and @is_lamp_lit()
+      and @churn.meetings == 3 * @churn.raised().size
+      and treasure is not :poison | :nectar
+      and @churn.order()[@churn.raised().size + 1] != :nectar)
 
   @is_lamp_lit() and @churn.can_swap()
 }
