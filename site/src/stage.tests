@@ -7,6 +7,7 @@ import ./gestures {
   raise_by_key, reload, stroke, wind_by_key,
 }
 import ./rules/plane { Point, point }
+import ./rules/playing { first }
 import ./rules/telling { Telling }
 import ./rules/treasure { Treasure }
 
@@ -388,7 +389,7 @@ fn raise_by_finger(tab: BrowserTab, treasure: Treasure, apart: F64) -> Text {
 
   (clue, frames) = (caption(tab)[0], Telling.first.milliseconds(treasure) / 200)
   tab.finger_down(css("canvas"), near.x, near.y)
-  for frame in 1..=6 * frames {
+  for frame in 1..=first(treasure).most_strokes() * frames {
     share = (1.0 - (tau * F64(frame) / F64(frames)).cos()) / 2.0
     tab.finger_move(css("canvas"), (near.x - length * share).round(), near.y)
     wait(200ms)

@@ -98,8 +98,15 @@ test "an even hand that runs on past where he can be drawn is asked for shorter 
   expect said[1..] == ["Shorter strokes. Turn at the flags."]
 }
 
-test "strokes that are twice too slow for the conch aren't to be kept, though its holes meet once" {
+test "strokes that are twice too slow for the conch are told so, and its holes don't meet" {
   var story = story_at_rest(first(:conch))
+  said = hints(edit story, stroke_for(first(:conch), :blending(0), time: 220), 12)
+  expect said[1..] == [say(:quicker)] and story.churn.meetings == 9
+}
+
+test "too slow a stroke for the conch isn't to be kept, even if its holes have met in passing" {
+  var story = story_at_rest(first(:conch))
+  _ = hints(edit story, even_stroke(30, 400), 1)
   said = hints(edit story, stroke_for(first(:conch), :blending(0), time: 220), 12)
   expect said[1] == "The holes met. Twice more." and said.last() == say(:quicker)
   expect story.sought() == Treasure.conch
@@ -508,7 +515,8 @@ test "a return brings no news of a meeting, and then a steady hand is told no fa
   var story = returning(goal.telling, meetings_before(goal) + met)
   expect hint(story).contains(if goal.treasure == :poison { "lamp" } else { "watch the holes" })
   exact = stroke_for(goal, :blending(each(0, 100)))
-  said = advice_for(edit story, pointer(exact.ticks, tick => exact.pixels_at(tick)), 6)
+  hands = pointer(exact.ticks, tick => exact.pixels_at(tick))
+  said = advice_for(edit story, hands, goal.most_strokes())
   expect said.all(words => words == say(:steady)) and story.churn.raised().has(goal.treasure)
 }
 

@@ -3,6 +3,7 @@
 import ./order { Swaps, can_swap_at, last_swap, no_swaps, order_of, swapped_at }
 import ./rhythm { Manner, Rhythm }
 import ./sea { Sea }
+import ./strokes { Strokes }
 import ./telling { Telling }
 import ./treasure { Treasure }
 import ./tug { Tug, pixel, ticks_per_second }
@@ -35,6 +36,7 @@ pub type Churn {
   pub readonly swaps: Swaps,
   pub readonly tug: Tug,
   pub readonly sea: Sea,
+  pub readonly strokes: Strokes,
   // The cut of the treasure that's sought.
   pub readonly cut: Cut,
   pub readonly meetings: Int,
@@ -56,6 +58,7 @@ pub fn Churn.new(telling: Telling) -> Churn {
     swaps: no_swaps,
     tug: Tug(),
     sea: Sea.still(),
+    strokes: Strokes(0),
     cut: cut_for(telling, :poison),
     meetings: 0,
     ticks_since_meeting: 0,
@@ -72,6 +75,7 @@ pub fn Churn.resumed(telling: Telling, swaps: Swaps, meetings: Int, is_rising: B
     swaps,
     tug: Tug(),
     sea: Sea.still(),
+    strokes: Strokes(0),
     cut: cut_for(telling, treasure_after(telling, swaps, meetings) else Treasure.nectar),
     meetings,
     ticks_since_meeting: if is_rising { 0 } else { long_ago },
@@ -129,13 +133,20 @@ fn Churn.rising(self) -> Treasure? {
   if @ticks_since_meeting < treasure.rising_ticks() { treasure } else { none }
 }
 
+// The rhythm of the treasure that's sought next. After the last, any gentle one will do.
+pub fn Churn.rhythm(self) -> Rhythm {
+  @telling.rhythm(treasure_after(@telling, @swaps, @meetings) else Treasure.moon)
+}
+
 pub fn Churn.is_lined_up(self) -> Bool { @cut.distance_from(@sea) <= tolerance }
 
 // The holes stay together for several ticks, and that's only one meeting. After a swap, the sea may
-// be passing through the new picture by chance, and that's no meeting at all.
+// be passing through the new picture by chance, and that's no meeting at all. Nor is it one when a
+// lone stroke carries the holes past their places.
 fn Churn.awaits_meeting(self) -> Bool {
   :seeking(treasure) = @phase() else return false
-  min(@ticks_since_meeting, @ticks_since_swap) >= @telling.rhythm(treasure).period / 2
+  @strokes.has_second_begun()
+    and min(@ticks_since_meeting, @ticks_since_swap) >= @telling.rhythm(treasure).period / 2
 }
 
 // The churning one tick later, when the hand asks for Vasuki to be drawn out by `wanted`.
@@ -163,6 +174,10 @@ pub fn Churn.after_tick(self, wanted: Int) -> Churn {
       and @ticks_since_swap + 1 >= @telling.rhythm(treasure).period / 2
   }
 
+  // Holes count only from the second stroke on.
+  claim result.strokes == @strokes.after_tick(result.tug.turn, @rhythm().period)
+  claim if result.meetings > @meetings { result.strokes.has_second_begun() }
+
   // No stroke cuts a rising short, so Shiva always has time to drink the poison.
   claim if result.meetings > @meetings and @phase() is :rising(treasure) {
     @ticks_since_meeting + 1 >= treasure.rising_ticks()
@@ -170,6 +185,7 @@ pub fn Churn.after_tick(self, wanted: Int) -> Churn {
 
   // At any other time, holes that have lined up are counted.
   claim if @phase() is :seeking(treasure)
+      and result.strokes.has_second_begun()
       and @ticks_since_meeting >= @telling.rhythm(treasure).period / 2
       and @ticks_since_swap >= @telling.rhythm(treasure).period / 2 {
     (result.meetings > @meetings) == (@cut.distance_from(result.sea) <= tolerance)
@@ -180,6 +196,7 @@ pub fn Churn.after_tick(self, wanted: Int) -> Churn {
     ..copy self,
     tug: pulled,
     sea: @sea.stirred(pulled.turn - @tug.turn),
+    strokes: @strokes.after_tick(pulled.turn, @rhythm().period),
     ticks_since_meeting: @ticks_since_meeting + 1,
     ticks_since_swap: @ticks_since_swap + 1,
   }
@@ -212,7 +229,7 @@ pub fn Churn.after_swap(self) -> Churn {
   place = @meetings / meetings_to_raise
   swaps = swapped_at(@swaps, place)
   cut = cut_for(@telling, order_of(@telling, swaps)[place])
-  Churn { ..copy self, swaps, cut, ticks_since_swap: 0 }
+  Churn { ..copy self, swaps, cut, strokes: Strokes(@tug.turn), ticks_since_swap: 0 }
 }
 
 // A treasure is cut out of the rings as they lie at the far end of a stroke, once they have settled

@@ -12,9 +12,9 @@ fn is_raised_by(goal: Goal, rhythm: Rhythm, strokes: Int) -> Bool {
   after_strokes(seeking(goal), rhythm, strokes).raised().has(goal.treasure)
 }
 
-test "each treasure rises within six strokes of its rhythm, and not in two" {
+test "each treasure rises within six strokes of its rhythm, or the conch seven, and not in two" {
   goal = each(goals)
-  expect is_raised_by(goal, goal.rhythm(), 6)
+  expect is_raised_by(goal, goal.rhythm(), goal.most_strokes())
   expect not is_raised_by(goal, goal.rhythm(), 2)
 }
 
@@ -25,10 +25,10 @@ test "an even speed raises the cow, the elephant and the nectar" {
   expect raises(first(:nectar), List.filled(10, even_stroke(238, 6300)))
 }
 
-test "any steady hand raises each treasure within six strokes, and not in two" (style: Style) {
+test "any steady hand raises each treasure within as many, and not in two" (style: Style) {
   set_time_limit(2m)
   for goal in goals {
-    expect raises(goal, List.filled(6, stroke_for(goal, style)))
+    expect raises(goal, List.filled(goal.most_strokes(), stroke_for(goal, style)))
     expect not raises(goal, List.filled(2, stroke_for(goal, style)))
   }
 }
@@ -69,11 +69,10 @@ test "strokes that are half as long, or far too quick or slow, raise nothing" {
   expect not raises(goal, List.filled(12, wrong))
 }
 
-// The conch's quick strokes stir only the nearest rings, and so does any first stroke.
-test "three lone strokes with long rests raise the conch, and nothing else" {
+test "three lone strokes with long rests raise nothing" {
   goal = each(goals)
   (stroke, rest) = (stroke_for(goal, each(styles)), even_stroke(0, 20_000))
-  expect raises(goal, [rest, stroke, rest, stroke, rest, stroke]) == (goal.treasure == :conch)
+  expect not raises(goal, [rest, stroke, rest, stroke, rest, stroke])
 }
 
 test "the rhythm that raised one treasure doesn't raise the next" {

@@ -3,6 +3,7 @@
 import ./hand { Hand }
 import ./progress { Progress }
 import ./story { Story }
+import ./strokes { Draw, Strokes }
 import ./tug { pixel }
 
 // README.md's limit for a move that's only a tremble.
@@ -39,16 +40,43 @@ pub fn after_rest(start: Story, spot: Int, rest: [Hand], stroke: LoneStroke) -> 
 
   if rest.size < start.rhythm().period { return none }
   var story = copy start
-  for hand in rest {
+  for ticks, hand in rest {
+    invariant story.act == :churning and story.churn.meetings == start.churn.meetings
+    invariant story.churn.telling == start.churn.telling and story.churn.swaps == start.churn.swaps
+    invariant is_resting(story.churn.strokes, spot, ticks, start.rhythm().period)
+
+    spec before = story.churn.strokes
     story.tick(hand)
     if not (spot <= story.churn.tug.turn <= spot + tremble) { return none }
     if story.churn.meetings != start.churn.meetings { return none }
+    proof rests_on(before, spot, ticks, start.rhythm().period, story.churn.tug.turn)
   }
 
   after_stroke(story, stroke, spot)
 }
 
+// Either the count has started afresh, or every tick of the rest so far has been seen as still.
+spec fn is_resting(strokes: Strokes, spot: Int, ticks: Int, period: Int) -> Bool {
+  size = strokes.stillness.size
+  (strokes.stage is :undrawn(nearest) and nearest >= spot)
+    or (ticks < period
+      and ticks <= size
+      and every i in size - ticks..size { spot <= strokes.stillness[i] <= spot + tremble })
+}
+
+proof fn rests_on(strokes: Strokes, spot: Int, ticks: Int, period: Int, draw: Draw) {
+  require ticks >= 0 and is_resting(strokes, spot, ticks, period) and spot <= draw <= spot + tremble
+  require 2 <= period <= 2000
+
+  claim is_resting(strokes.after_tick(draw, period), spot, ticks + 1, period)
+}
+
 fn after_stroke(take story: Story, stroke: LoneStroke, from: Int) -> Story {
+  proved require story.act == :churning
+  proved require story.churn.strokes.stage is :undrawn(nearest) and nearest >= from
+
+  claim result.churn.meetings == old story.churn.meetings
+
   come_back(edit story, stroke.before, from)
   draw_out(edit story, stroke.out)
   turn = story.churn.tug.turn
@@ -57,8 +85,22 @@ fn after_stroke(take story: Story, stroke: LoneStroke, from: Int) -> Story {
 }
 
 fn come_back(edit story: Story, hands: [Hand], from: Int) {
+  proved require story.act == :churning and story.churn.strokes.stage is :undrawn(_) | :drawn(_)
+
+  spec is_first = old story.churn.strokes.stage is :undrawn(start) and start >= from
+  claim story.act == :churning and story.churn.meetings == old story.churn.meetings
+  claim if is_first { story.churn.strokes.stage is :undrawn(_) }
+
   var nearest = from
   for hand in hands {
+    invariant story.act == :churning and story.churn.meetings == old story.churn.meetings
+    invariant match story.churn.strokes.stage {
+      :undrawn(turned_at) => not is_first or turned_at >= nearest
+      :drawn(_) => not is_first
+      :back(turned_at) => not is_first and turned_at >= nearest
+      :drawn_again => false
+    }
+
     if next_draw(story, hand) > nearest + tremble { return }
     story.tick(hand)
     nearest = min(nearest, story.churn.tug.turn)
@@ -66,8 +108,17 @@ fn come_back(edit story: Story, hands: [Hand], from: Int) {
 }
 
 fn draw_out(edit story: Story, hands: [Hand]) {
+  proved require story.act == :churning and story.churn.strokes.stage is :undrawn(_)
+
+  claim story.act == :churning and story.churn.meetings == old story.churn.meetings
+  claim story.churn.strokes.stage is :undrawn(_) | :drawn(_)
+
   var furthest = story.churn.tug.turn
   for hand in hands {
+    invariant story.act == :churning and story.churn.meetings == old story.churn.meetings
+    invariant story.churn.strokes.stage is :undrawn(_)
+      or (story.churn.strokes.stage is :drawn(turned_at) and turned_at <= furthest)
+
     if next_draw(story, hand) < furthest - tremble { return }
     story.tick(hand)
     furthest = max(furthest, story.churn.tug.turn)

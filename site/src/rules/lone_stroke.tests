@@ -25,8 +25,8 @@ fn stir(edit story: Story, stroke: Stroke, times: Int) {
 }
 
 // A pull of any length and speed, which is held for a time and then let go.
-data Pull { pixels: Draw, out: Ticks, held: Ticks, back: Ticks }
-type Draw = Int where 0 <= it <= 260
+data Pull { pixels: Pixels, out: Ticks, held: Ticks, back: Ticks }
+type Pixels = Int where 0 <= it <= 260
 type Ticks = Int where 1 <= it <= 400
 
 fn Pull.stroke(self) -> LoneStroke {
@@ -54,7 +54,7 @@ test "no pull after a press wins a meeting" (telling: Telling, pull: Pull) {
   }
 }
 
-test "no pull wins a meeting after a trembling rest, wherever that was" (spot: Draw, pull: Pull) {
+test "no pull wins a meeting after a trembling rest, wherever that was" (spot: Pixels, pull: Pull) {
   set_time_limit(2m)
   for goal in goals {
     var story = Story.resumed(kept_for(goal))

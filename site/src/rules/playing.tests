@@ -22,6 +22,12 @@ pub fn first(treasure: Treasure) -> Goal { Goal { telling: :first, treasure } }
 
 pub fn Goal.rhythm(self) -> Rhythm { @telling.rhythm(@treasure) }
 
+// How many steady strokes raise it after a rest. The conch's holes line up in the first, which
+// doesn't count.
+pub fn Goal.most_strokes(self) -> Int {
+  if @treasure == :conch { 7 } else { 6 }
+}
+
 pub fn after_strokes(take churn: Churn, rhythm: Rhythm, strokes: Int) -> Churn {
   for tick in 0..strokes * rhythm.period { churn = churn.after_tick(rhythm.draw_at(tick)) }
   churn

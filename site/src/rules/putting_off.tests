@@ -79,14 +79,15 @@ test "a press wins no meeting, even as the sea passes through the next treasure'
   expect was_ever_lined_up or has_conch_met
 }
 
-test "after a press and a rest, the other treasure's own rhythm raises it within six strokes" {
+test "after a press and a rest, the other treasure's own rhythm raises it as soon as ever" {
   (telling, place) = (each(Telling.all), each(1..=4))
   (put_off, other) = (telling.order()[place], telling.order()[place + 1])
   var story = returning(telling, 3 * place)
   fumble(edit story, 5)
   story.put_off()
   for _ in 0..5 * ticks_per_second { story.tick(:away) }
-  make_strokes(edit story, stroke_for(Goal { telling, treasure: other }, each(styles)), 6)
+  goal = Goal { telling, treasure: other }
+  make_strokes(edit story, stroke_for(goal, each(styles)), goal.most_strokes())
   expect story.churn.raised() == telling.order()[..place] + [other]
   wait_for_rising(edit story)
   expect story.sought() == put_off

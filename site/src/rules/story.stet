@@ -1,6 +1,6 @@
 // The whole story, a tick at a time: Vasuki is led round the mountain, his coils tighten as the
 // teams take hold, and then the sea is churned.
-import ./churn { Churn, treasure_after }
+import ./churn { Churn }
 import ./coach { Coach }
 import ./coils { Twist, coiled }
 import ./hand { Hand, resting_rear }
@@ -164,12 +164,7 @@ pub fn Story.sought(self) -> Treasure? {
   if @act == :churning and @churn.phase() is :seeking(treasure) { treasure } else { none }
 }
 
-// The rhythm of the treasure that's sought next. After the last, any gentle one will do.
-pub fn Story.rhythm(self) -> Rhythm {
-  @churn.telling.rhythm(
-    treasure_after(@churn.telling, @churn.swaps, @churn.meetings) else Treasure.moon
-  )
-}
+pub fn Story.rhythm(self) -> Rhythm { @churn.rhythm() }
 
 // A lamp shows the pace of the first treasure, and of any other that's proving hard to find.
 pub fn Story.is_lamp_lit(self) -> Bool {
