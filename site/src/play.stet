@@ -27,14 +27,6 @@ pub fn put_off() {
 
 pub fn hear(input: Input) { @hand = @hand.after(input) }
 
-// A key that's let go in another window is never reported.
-task let_go_when_unfocused {
-  loop {
-    await Window.wait_for(["blur"])
-    hear(:focus_lost)
-  }
-}
-
 pub fn advance(seconds: F64) {
   before = @story.progress()
   @unplayed_seconds += min(seconds, to_seconds(longest_frame))

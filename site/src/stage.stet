@@ -41,6 +41,16 @@ fn leave(event: PointerEvent) {
 
 fn is_second_finger(event: PointerEvent) -> Bool { @finger is some(first) and event.id != first }
 
+// A key or a finger that's lifted elsewhere is never reported. A page that's kept alive in the
+// browser's history, or behind another app, may not hear that it has lost the focus.
+task let_go_on_leaving {
+  loop {
+    await Window.wait_for(["blur", "pagehide", "visibilitychange"])
+    @finger = none
+    play.hear(:left_page)
+  }
+}
+
 fn animate(canvas: HTMLCanvasElement) {
   context = canvas.get_context("2d", alpha: false) else return
   var last_frame = await Window.next_frame()

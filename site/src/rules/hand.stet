@@ -11,25 +11,25 @@ pub type Hand =
   | holding_key
   | released_key
 
-// What the page hears. A pointer is either pointing or away.
-pub type Input = pointer(Hand) | key_down | key_up | focus_lost
+// What the page hears. A pointer is either pointing or away. Losing the focus counts as leaving.
+pub type Input = pointer(Hand) | key_down | key_up | left_page
 
 pub fn Hand.after(self, input: Input) -> Hand {
-  // Nothing takes him from a held key but its release, or the loss of focus.
+  // Nothing takes him from a held key but its release, or leaving the page.
   claim if input is :key_down { result is :holding_key }
   claim if self is :holding_key {
-    (result is not :holding_key) == (input is :key_up | :focus_lost)
+    (result is not :holding_key) == (input is :key_up | :left_page)
   }
 
   // At any other time the pointer has him.
   claim if self is not :holding_key and input is :pointer(moved) { identical(result, moved) }
-  claim if input is :focus_lost { result is :away }
+  claim if input is :left_page { result is :away }
 
   match input {
     :pointer(moved) => if self is :holding_key { self } else { moved }
     :key_down => :holding_key
     :key_up => if self is :holding_key { :released_key } else { self }
-    :focus_lost => :away
+    :left_page => :away
   }
 }
 
