@@ -1,6 +1,6 @@
 // "Try another first", as the page plays it.
 import json
-import test_tabs { BrowserTab, TestColor, css, open_blank_tab, wait }
+import test_tabs { BoundingBox, BrowserTab, TestColor, css, open_blank_tab, wait }
 import ./gestures {
   after, beads, caption, color_at, even_stroke, find_track, in_window, open_page, raise_by_key,
   reload, stroke, wind_by_key,
@@ -231,7 +231,7 @@ test "of two level tabs the later press is kept, and no press brings back a wipe
   expect second.stored(:local, "story") is none
 }
 
-fn expect_button_covers_nothing(tab: BrowserTab, width: Int, height: Int) {
+fn expect_button_keeps_clear(tab: BrowserTab, width: Int, height: Int) {
   (canvas, button) = (tab.bounding_box(css("canvas")), tab.bounding_box(another))
   track = layout.fit(canvas.width, canvas.height).track
 
@@ -247,6 +247,20 @@ fn expect_button_covers_nothing(tab: BrowserTab, width: Int, height: Int) {
     ),
   ] + ["footer", ".unkept"].map(part => tab.bounding_box(css(part)))
   expect not parts.any(part => part.overlaps(button))
+
+  // A thumb on the track, its marker or a flag is 24 of the screen's pixels from the button.
+  flags = in_window(
+    tab,
+    track.rest - point(284.0, 47.0) * track.size,
+    track.rest + point(34.0, 10.0) * track.size,
+  )
+  expect not flags.overlaps(BoundingBox {
+    x: button.x - 24.0,
+    y: button.y - 24.0,
+    width: button.width + 48.0,
+    height: button.height + 48.0,
+  })
+
   expect button.x >= 0.0 and button.x + button.width <= F64(width)
   expect button.y >= 0.0 and button.y + button.height <= F64(height)
 }
@@ -265,12 +279,12 @@ fn open_sized(width: Int, height: Int, is_touched: Bool) -> BrowserTab {
 
 test "the button covers nothing, the picture keeps its size, and the keyboard can press it" {
   set_time_limit(3m)
-  (width, height) = each((1280, 800), (568, 320), (390, 800), (320, 568))
+  (width, height) = each((1280, 800), (568, 320), (390, 800), (320, 568), (375, 553))
   tab = open_sized(width, height, width < 1280)
   picture = tab.bounding_box(css("canvas"))
   make_wrong_strokes(tab, :elephant, 8)
   expect tab.bounding_box(css("canvas")) == picture
-  expect_button_covers_nothing(tab, width, height)
+  expect_button_keeps_clear(tab, width, height)
 
   tab.press("tab")
   expect tab.is_focused(another)
@@ -285,18 +299,29 @@ test "the button covers nothing, the picture keeps its size, and the keyboard ca
     == TestColor { r: 47, g: 165, b: 131, a: 255 }
 }
 
-test "it covers nothing in a window of any shape, even if the story can't be kept" {
+// Short phones, and windows on both sides of each shape at which the track or the button moves.
+const awkward_windows = [
+  (375, 553), (360, 568), (414, 620), (336, 576), (337, 576), (467, 568), (468, 568), (471, 572),
+  (472, 572), (473, 572), (775, 740), (776, 740), (777, 740), (1156, 1086), (1157, 1086),
+]
+
+test "it keeps clear in a window of any shape, even if the story can't be kept" {
   set_time_limit(5m)
   tab = open_sized(568, 320, each(true, false))
   tab.set_storage_full(true)
   put_off(tab, :elephant)
   make_wrong_strokes(tab, :tree, 8)
   expect tab.is_visible("The story can't be kept in this browser.")
+  var windows: List<(Int, Int)> = awkward_windows
   for width in [320, 332, 360, 420, 470, 500, 568, 640, 759, 768, 900, 1050, 1920] {
     for height in [320, 440, 519, 520, 568, 600, 660, 740, 860, 1024, 1400] {
-      if max(width, height) < 568 { continue }
-      tab.resize(width, height)
-      expect_button_covers_nothing(tab, width, height)
+      if max(width, height) >= 568 { windows.push((width, height)) }
     }
+  }
+
+  for (width, height) in windows {
+    tab.resize(width, height)
+    wait(200ms)
+    expect_button_keeps_clear(tab, width, height)
   }
 }
