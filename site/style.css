@@ -77,6 +77,11 @@ canvas {
     line-height: 1.1;
     white-space: normal;
   }
+
+  /* The flags' tops are then 13.3cqw below the middle, and a thumb needs 24 pixels above them. */
+  .another.above-flags {
+    bottom: calc(50% - 13.3cqw + 28px);
+  }
 }
 
 /* It lies in a corner of the deep water, below the track and away from Shiva. */

@@ -34,7 +34,13 @@ view Page() {
         <button class="primary again" on.click={play.tell_again()}>"Tell it again"</button>
       }
       if play.story.can_put_off() {
-        <button class="primary another" on.click={play.put_off()}>"Try another first"</button>
+        <button
+          class="primary another"
+          class.above-flags={stage.is_track_below_sea}
+          on.click={play.put_off()}
+        >
+          "Try another first"
+        </button>
       }
       <p class="unkept" role="status">
         if keeping.has_failed { "The story can't be kept in this browser." }

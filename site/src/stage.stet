@@ -13,6 +13,9 @@ const pixel_budget = 3_200_000.0
 // The finger that's leading him, if there is one.
 var finger: Int? = none
 
+// The button has to keep clear of the track, wherever that's drawn.
+pub var is_track_below_sea = false
+
 pub view Stage() {
   <canvas
     role="img"
@@ -75,6 +78,7 @@ fn draw(canvas: HTMLCanvasElement, context: CanvasRenderingContext2D, seconds: F
   density = min(window.device_pixel_ratio, max((pixel_budget / (width * height)).sqrt(), 1.0))
   resize(canvas, (width * density).to_int_clamped(), (height * density).to_int_clamped())
   fitted = layout.fit(width, height)
+  @is_track_below_sea = fitted.track.is_below_sea()
   pen = Pen(context, fitted.origin * density, fitted.scale * density)
   scene.draw(pen, play.story, fitted, seconds)
 }
