@@ -1,5 +1,6 @@
 #!/usr/bin/env python3
 """The beads show how often the holes have met, in a high contrast theme too."""
+import itertools
 import json
 import sys
 
@@ -35,16 +36,21 @@ def thirds_shown(tab):
     ]
 
 
-def check(chromium):
-    with Tab(chromium, 1280, 800, meetings=10) as tab:
-        for scheme in ["dark", "light"]:
-            tab.call("Emulation.setEmulatedMedia", features=[
-                {"name": "forced-colors", "value": "active"},
-                {"name": "prefers-color-scheme", "value": scheme},
-            ])
-            if (shown := thirds_shown(tab)) != [3, 3, 3, 1, 0, 0, 0]:
-                yield f"with forced {scheme} colors, ten meetings are shown as {shown}"
+def check(chromium, meetings):
+    expected = ([3] * (meetings // 3) + [meetings % 3] + [0] * 7)[:7]
+
+    # The beads are smaller on a sideways phone.
+    for width, height, is_touched in [(1280, 800, False), (568, 320, True)]:
+        with Tab(chromium, width, height, meetings=meetings, is_touched=is_touched) as tab:
+            for forced, scheme in itertools.product(["none", "active"], ["dark", "light"]):
+                tab.call("Emulation.setEmulatedMedia", features=[
+                    {"name": "forced-colors", "value": forced},
+                    {"name": "prefers-color-scheme", "value": scheme},
+                ])
+                if (shown := thirds_shown(tab)) != expected:
+                    yield f"{width} wide, {scheme}, forced colors {forced}: {meetings} shown as {shown}"
 
 
 with browser() as chromium:
-    report(list(check(chromium)))
+    # Between them, these have each bead both empty and full, and every share of one.
+    report([failure for meetings in [0, 2, 10, 20, 21] for failure in check(chromium, meetings)])
