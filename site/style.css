@@ -147,6 +147,14 @@ h1 {
   background: linear-gradient(var(--gold), var(--gold)) bottom no-repeat;
 }
 
+/* A high contrast theme would drop the gradient, so the beads take its colors themselves. */
+@media (forced-colors: active) {
+  .tally span {
+    --gold: CanvasText;
+    forced-color-adjust: none;
+  }
+}
+
 .inscription {
   text-align: center;
   text-wrap: balance;
