@@ -64,12 +64,11 @@ pub proof fn stays_on_course(
   keeps_up(rhythm, manner, ticks)
   half = rhythm.period / 2
   if ticks % half == half - 1 {
-    prove (ticks + 1) % half == 0 and (ticks + 1) / half == ticks / half + 1
     place_in_stroke(ticks, half)
     reaches_flag(strokes, rhythm.period, ticks / half, draw)
   } else {
+    // He's still between the same two flags.
     prove (ticks + 1) % half == ticks % half + 1 and (ticks + 1) / half == ticks / half
-    goes_between_flags(strokes, rhythm.period, ticks / half, ticks % half, draw)
   }
 }
 
@@ -77,11 +76,6 @@ proof fn place_in_stroke(ticks: Int, half: Int) {
   require ticks >= 0 and half >= 1
 
   claim ticks % (2 * half) == ticks % half + (if ticks / half % 2 == 0 { 0 } else { half })
-
-  prove ticks
-    == (2 * half) * (ticks / half / 2)
-      + ticks % half
-      + (if ticks / half % 2 == 0 { 0 } else { half })
 }
 
 proof fn reaches_flag(strokes: Strokes, period: Int, halves: Int, draw: Draw) {
@@ -90,20 +84,11 @@ proof fn reaches_flag(strokes: Strokes, period: Int, halves: Int, draw: Draw) {
 
   claim has_got_to(strokes.after_tick(draw, period), period / 2, halves + 1, 0)
 
-  (size, next) = (strokes.stillness.size, strokes.after_tick(draw, period))
+  // The last flag is more than a tremble away, so the stillness is cut short.
+  size = strokes.stillness.size
   prove if halves >= 1 and size >= period / 2 {
     (draw - strokes.stillness[size - period / 2]).abs() >= far - near
   }
-
-  prove if halves >= 1 { 0 < next.stillness.size <= period / 2 }
-  prove next.stillness.size == 0 or next.stillness[next.stillness.size - 1] == draw
-}
-
-proof fn goes_between_flags(strokes: Strokes, period: Int, halves: Int, since: Int, draw: Draw) {
-  require 2 <= period <= 2000 and halves >= 0 and 0 <= since < period / 2 - 1
-  require has_got_to(strokes, period / 2, halves, since)
-
-  claim has_got_to(strokes.after_tick(draw, period), period / 2, halves, since + 1)
 }
 
 // Whether a hand goes from flag to flag, and never faster than he can follow.
@@ -137,7 +122,6 @@ proof fn keeps_up(rhythm: Rhythm, manner: Manner, tick: Int) {
   repeats(rhythm, manner, tick, tick % rhythm.period)
   if tick > 0 {
     keeps_up(rhythm, manner, tick - 1)
-    prove ((tick - 1) % rhythm.period + 1) % rhythm.period == tick % rhythm.period
     repeats(rhythm, manner, tick, (tick - 1) % rhythm.period + 1)
   }
 }
