@@ -2,11 +2,12 @@
 import json
 import test_tabs { BoundingBox, BrowserTab, TestColor, css, open_blank_tab, wait }
 import ./gestures {
-  after, beads, caption, color_at, even_stroke, find_track, in_window, open_page, raise_by_key,
-  reload, stroke, wind_by_key,
+  beads, caption, color_at, even_stroke, find_track, in_window, open_page, raise_by_key, reload,
+  stroke, wind_by_key,
 }
 import ./layout
 import ./rules/plane { point }
+import ./rules/playing { kept_after }
 import ./rules/progress { Progress }
 import ./rules/treasure { Treasure }
 
@@ -55,7 +56,7 @@ fn has_elephant(tab: BrowserTab) -> Bool { color_at(tab, 276.0, -386.0).b > 230 
 
 test "the moon is put off for the cow, and is then sought with a clue that's true" {
   set_time_limit(10m)
-  tab = open_page(kept: after(3))
+  tab = open_page(kept: kept_after(3))
   make_wrong_strokes(tab, :moon, 2)
   expect not tab.is_visible(another)
   make_wrong_strokes(tab, :moon, 6)
@@ -88,11 +89,11 @@ fn sky(tab: BrowserTab) -> List<TestColor> {
 
 test "the moon is put off three times, and the sky ends as it always does" {
   set_time_limit(10m)
-  usual = open_small(kept: after(21))
+  usual = open_small(kept: kept_after(21))
   usual_sky = sky(usual)
   usual.close()
 
-  tab = open_small(kept: after(3))
+  tab = open_small(kept: kept_after(3))
   for instead in [("cow", 4s), ("conch", 1200ms), ("elephant", 4800ms)] {
     expect caption(tab)[0].starts_with("Something pale")
     put_off(tab, :moon)
@@ -106,12 +107,12 @@ test "the moon is put off three times, and the sky ends as it always does" {
 
 test "putting off the one that took a treasure's place brings back the usual order" {
   set_time_limit(10m)
-  tab = open_page(width: 568, height: 320, kept: after(3, telling: :third))
+  tab = open_page(width: 568, height: 320, kept: kept_after(3, telling: :third))
   put_off(tab, :elephant)
   expect caption(tab)[0] == "Something pale waits for unhurried strokes."
   put_off(tab, :moon)
   expect caption(tab)[0] == "Something vast lies far out. Go long and very slow."
-  expect tab.stored(:local, "story") == json.encode(after(3, telling: :third))
+  expect tab.stored(:local, "story") == json.encode(kept_after(3, telling: :third))
   expect_to_raise(tab, [
     ("elephant", 6s),
     ("moon", 4s),
@@ -124,7 +125,7 @@ test "putting off the one that took a treasure's place brings back the usual ord
 
 test "there's no button once the holes have met, though the lamp is lit, nor during a rising" {
   set_time_limit(3m)
-  tab = open_small(kept: after(7))
+  tab = open_small(kept: kept_after(7))
   make_wrong_strokes(tab, :cow, 8)
   expect is_lamp_drawn(tab) and not tab.is_visible(another)
   expect raise_by_key(tab, 4s) == "Kamadhenu, the cow of plenty"
@@ -136,14 +137,14 @@ test "there's no button once the holes have met, though the lamp is lit, nor dur
 
 test "there's none for the poison, the nectar, or the treasure just before the nectar" {
   set_time_limit(3m)
-  tab = open_small(kept: after(each(0, 15, 18)))
+  tab = open_small(kept: kept_after(each(0, 15, 18)))
   for _ in 0..8 { stroke(tab, 30.0, 400ms) }
   expect is_lamp_drawn(tab) and not tab.is_visible(another)
 }
 
 test "a return finds the changed order, and the next telling has its usual one" {
   set_time_limit(10m)
-  tab = open_page(kept: after(9, telling: :second))
+  tab = open_page(kept: kept_after(9, telling: :second))
   put_off(tab, :elephant)
   reload(tab)
   expect caption(tab)[0] == "Something pale waits for a brisk swing."
@@ -173,7 +174,7 @@ test "a return finds the changed order, and the next telling has its usual one" 
 
 test "beginning again starts in the usual order" {
   set_time_limit(3m)
-  tab = open_small(kept: after(3))
+  tab = open_small(kept: kept_after(3))
   put_off(tab, :moon)
   tab.click("Begin again")
   tab.click("Return it to the sea")
@@ -195,7 +196,7 @@ test "a story that was kept before there were changed orders opens where it was 
 
 test "a press in a tab that's behind leaves the further story kept" {
   set_time_limit(3m)
-  (behind, ahead) = (open_small(kept: after(3)), open_small(kept: after(9)))
+  (behind, ahead) = (open_small(kept: kept_after(3)), open_small(kept: kept_after(9)))
   ahead.hide()
   put_off(behind, :moon)
   expect caption(behind)[0] == seek_cow
@@ -203,12 +204,12 @@ test "a press in a tab that's behind leaves the further story kept" {
   tab = open_small()
   expect beads(tab) == [100, 100, 100, 0, 0, 0, 0]
     and caption(tab)[0].starts_with("Something small")
-  expect tab.stored(:local, "story") == json.encode(after(9))
+  expect tab.stored(:local, "story") == json.encode(kept_after(9))
 }
 
 test "of two level tabs the later press is kept, and no press brings back a wiped story" {
   set_time_limit(5m)
-  (first, second) = (open_small(kept: after(3)), open_small())
+  (first, second) = (open_small(kept: kept_after(3)), open_small())
   for _ in 0..8 {
     for tab in [first, second] { tab.key_down("left") }
     wait(600ms)
@@ -216,12 +217,12 @@ test "of two level tabs the later press is kept, and no press brings back a wipe
     wait(600ms)
   }
 
-  changed = json.encode(Progress { ..after(3), swaps: [true, false, false, false] })
+  changed = json.encode(Progress { ..kept_after(3), swaps: [true, false, false, false] })
   for tab in [first, second] { tab.click(another) }
   expect first.stored(:local, "story") == changed
   second.hide()
   put_off(first, :cow)
-  expect first.stored(:local, "story") == json.encode(after(3))
+  expect first.stored(:local, "story") == json.encode(kept_after(3))
 
   first.click("Begin again")
   first.click("Return it to the sea")
@@ -269,7 +270,7 @@ fn expect_button_keeps_clear(tab: BrowserTab, width: Int, height: Int) {
 fn open_sized(width: Int, height: Int, is_touched: Bool) -> BrowserTab {
   tab = open_blank_tab()
   if is_touched { tab.add_touch_screen() }
-  tab.store(:local, "story", json.encode(after(12)))
+  tab.store(:local, "story", json.encode(kept_after(12)))
   tab.resize(width, height)
   tab.visit("/")
   tab.set_frame_rate(5)

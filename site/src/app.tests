@@ -1,10 +1,11 @@
 import test_tabs { BrowserTab, TestColor, css, wait }
 import ./gestures {
-  after, caption, circle, find_track, raise_by_key, wind_by_key, color_at, is_serpent_at, open_page,
+  caption, circle, find_track, raise_by_key, wind_by_key, color_at, is_serpent_at, open_page,
   point_to, stroke, even_stroke, wind,
 }
 import ./layout
 import ./rules/plane { point }
+import ./rules/playing { kept_after }
 
 with test_tabs
 
@@ -79,7 +80,7 @@ test "Shiva comes forward to drink, and is back in his seat within 11 seconds" {
   set_time_limit(3m)
   (gold, blue) =
     (TestColor { r: 242, g: 190, b: 69, a: 255 }, TestColor { r: 47, g: 86, b: 181, a: 255 })
-  tab = open_page(kept: after(3, is_rising: true))
+  tab = open_page(kept: kept_after(3, is_rising: true))
   expect color_at(tab, 752.0, -403.0).r > 200
   wait(4800ms)
 
@@ -179,7 +180,7 @@ fn has_sky_over_crown(tab: BrowserTab, pixels: F64) -> Bool {
 test "his crown passes under the cow's cloud and the moon's" {
   set_time_limit(3m)
   (width, height) = each((1280, 800), (568, 320), (390, 800))
-  tab = open_page(width: width, height: height, kept: after(18))
+  tab = open_page(width: width, height: height, kept: kept_after(18))
   for pixels in [0.0, 30.0, 190.0, 240.0] { expect has_sky_over_crown(tab, pixels) }
 }
 

@@ -5,7 +5,6 @@ import test_tabs { BoundingBox, BrowserTab, TestColor, css, open_blank_tab, wait
 import ./layout
 import ./rules/plane { Point }
 import ./rules/progress { Progress }
-import ./rules/telling { Telling }
 
 // Few frames make a long story quick to test.
 pub fn open_page(width: Int = 1280, height: Int = 800, kept: Progress? = none) -> BrowserTab {
@@ -16,11 +15,6 @@ pub fn open_page(width: Int = 1280, height: Int = 800, kept: Progress? = none) -
   tab.set_frame_rate(5)
   wait(400ms)
   tab
-}
-
-// What's kept after so many meetings.
-pub fn after(meetings: Int, telling: Telling = :first, is_rising: Bool = false) -> Progress {
-  Progress { telling, twist: :counterclockwise, meetings, is_rising }
 }
 
 pub fn reload(tab: BrowserTab) {

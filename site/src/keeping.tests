@@ -1,9 +1,10 @@
 // Reloads, other tabs, and a browser that won't save.
 import test_tabs { BrowserTab, TestColor, becomes_true, css, role, wait }
 import ./gestures {
-  after, beads, caption, circle, color_at, is_serpent_at, key_stroke, key_times, open_page,
-  point_to, raise_by_key, reload, wind, wind_by_key,
+  beads, caption, circle, color_at, is_serpent_at, key_stroke, key_times, open_page, point_to,
+  raise_by_key, reload, wind, wind_by_key,
 }
+import ./rules/playing { kept_after }
 
 with test_tabs
 
@@ -65,7 +66,7 @@ test "a reload finds him wound and at rest, with the sky, Shiva and the beads as
   wait(1s)
   found = still_picture(tab)
   for reloads in 0..=5 {
-    expect tab.stored(:local, "story") == json.encode(after(7))
+    expect tab.stored(:local, "story") == json.encode(kept_after(7))
     expect beads(tab) == [100, 100, 33, 0, 0, 0, 0] and still_picture(tab) == found
     expect is_serpent_at(tab, 600.0, -93.0) and not is_serpent_at(tab, -700.0, -93.0)
     expect color_at(tab, 752.0, -403.0) == TestColor { r: 47, g: 86, b: 181, a: 255 }
@@ -118,7 +119,7 @@ test "a rising that's cut short plays again from its start, and a finished one d
 
 test "the further of two tabs is kept, and one that was wiped saves again at its next meeting" {
   set_time_limit(10m)
-  (first, second) = (open_small(kept: after(4)), open_small())
+  (first, second) = (open_small(kept: kept_after(4)), open_small())
   second.hide()
   play_to(first, 9)
   first.hide()
@@ -143,7 +144,7 @@ test "the further of two tabs is kept, and one that was wiped saves again at its
 
 test "two tabs that churn at once never take what's kept backward" {
   set_time_limit(5m)
-  tabs = [open_small(kept: after(1)), open_small(kept: after(10))]
+  tabs = [open_small(kept: kept_after(1)), open_small(kept: kept_after(10))]
   for _ in 0..8 {
     for tab in tabs { tab.key_down("left") }
     wait(600ms)
@@ -157,7 +158,7 @@ test "two tabs that churn at once never take what's kept backward" {
 
 test "beginning again asks first after the nectar, and at the start of a later telling" {
   set_time_limit(3m)
-  kept = each(after(21), start_of(:second))
+  kept = each(kept_after(21), start_of(:second))
   tab = open_small(kept: kept)
   left = tab.screen()
   tab.click("Begin again")
@@ -180,7 +181,7 @@ test "beginning again asks first after the nectar, and at the start of a later t
 test "beginning again asks first if only another tab has won something" {
   set_time_limit(3m)
   tab = open_small()
-  tab.store(:local, "story", json.encode(after(1)), is_heard: false)
+  tab.store(:local, "story", json.encode(kept_after(1)), is_heard: false)
   begin_again(tab)
   expect tab.stored(:local, "story") is none
 }
@@ -203,7 +204,7 @@ test "if what's kept is unreadable or impossible, the first telling starts and i
   wind_by_key(tab)
   play_to(tab, 1)
   reload(tab)
-  expect tab.stored(:local, "story") == json.encode(after(1)) and meetings(tab) == 1
+  expect tab.stored(:local, "story") == json.encode(kept_after(1)) and meetings(tab) == 1
 }
 
 test "with the storage full the story plays on, and the page says so until a save works" {
@@ -220,12 +221,12 @@ test "with the storage full the story plays on, and the page says so until a sav
 
   tab.set_storage_full(false)
   wait(7s)
-  expect not tab.is_visible(unkept) and tab.stored(:local, "story") == json.encode(after(6))
+  expect not tab.is_visible(unkept) and tab.stored(:local, "story") == json.encode(kept_after(6))
 }
 
 test "beginning again wipes what's kept, even with the storage full" {
   set_time_limit(3m)
-  tab = open_small(kept: after(4))
+  tab = open_small(kept: kept_after(4))
   tab.set_storage_full(true)
   begin_again(tab)
   reload(tab)

@@ -1,6 +1,7 @@
 // A lone stroke wins no meeting, as the page plays it.
 import test_tabs { BrowserTab, css, wait }
-import ./gestures { after, beads, caption, even_stroke, key_stroke, open_page, reload, stroke }
+import ./gestures { beads, caption, even_stroke, key_stroke, open_page, reload, stroke }
+import ./rules/playing { kept_after }
 
 with test_tabs
 
@@ -21,7 +22,7 @@ fn tap(tab: BrowserTab, x: F64, y: F64) {
 
 test "a reload and one move of the mouse win no meeting" {
   set_time_limit(3m)
-  tab = open_page(kept: after(9))
+  tab = open_page(kept: kept_after(9))
   for _ in 0..3 {
     reload(tab)
     move_mouse(tab, 224.0, 450.0)
@@ -32,7 +33,7 @@ test "a reload and one move of the mouse win no meeting" {
 
 test "taps on a phone's sky win no meeting" {
   set_time_limit(3m)
-  tab = open_page(width: 390, height: 800, kept: after(9))
+  tab = open_page(width: 390, height: 800, kept: kept_after(9))
   for _ in 0..3 {
     tap(tab, 246.0, 200.0)
     wait(2800ms)
@@ -43,7 +44,7 @@ test "taps on a phone's sky win no meeting" {
 
 test "key strokes with rests at the flags win the conch nothing, and its rhythm then raises it" {
   set_time_limit(5m)
-  tab = open_page(width: 800, height: 400, kept: after(9))
+  tab = open_page(width: 800, height: 400, kept: kept_after(9))
   for _ in 0..4 { key_stroke(tab, 12s) }
   expect beads(tab) == [100, 100, 100, 0, 0, 0, 0]
   reload(tab)
@@ -62,7 +63,7 @@ test "key strokes with rests at the flags win the conch nothing, and its rhythm 
 
 // The cow is sought, and can be put off for the conch.
 fn open_with_button() -> BrowserTab {
-  tab = open_page(width: 390, height: 800, kept: after(6))
+  tab = open_page(width: 390, height: 800, kept: kept_after(6))
   for _ in 0..8 { key_stroke(tab, 1600ms) }
   tab
 }
@@ -91,7 +92,7 @@ test "a key that's held through the press wins no meeting" {
 
 test "lone flicks win the second telling's nectar nothing, and its rhythm then raises it" {
   set_time_limit(5m)
-  tab = open_page(kept: after(18, telling: :second))
+  tab = open_page(kept: kept_after(18, telling: :second))
   for _ in 0..3 {
     move_mouse(tab, 267.0, 450.0)
     wait(20s)

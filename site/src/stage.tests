@@ -3,11 +3,11 @@ import json
 import math { tau }
 import test_tabs { BrowserTab, TestColor, becomes_true, css, wait }
 import ./gestures {
-  after, caption, circle, color_at, find_track, is_serpent_at, key_times, open_page, point_to,
+  caption, circle, color_at, find_track, is_serpent_at, key_times, open_page, point_to,
   raise_by_key, reload, stroke, wind_by_key,
 }
 import ./rules/plane { Point, point }
-import ./rules/playing { first }
+import ./rules/playing { first, kept_after }
 import ./rules/telling { Telling }
 import ./rules/treasure { Treasure }
 
@@ -107,7 +107,7 @@ test "they have room for the later tellings' clues, and for the end of the last"
   tab = open_page(width: 640, height: 360)
   telling = each(Telling.second, Telling.third)
   for meetings in 3..=21 by 3 {
-    tab.store(:local, "story", json.encode(after(meetings, telling: telling)))
+    tab.store(:local, "story", json.encode(kept_after(meetings, telling: telling)))
     reload(tab)
     expect_room_in_small_windows(tab)
   }
@@ -367,7 +367,7 @@ fn white_in_sky(tab: BrowserTab) -> Int {
 
 test "on an upright phone, a treasure flies up to the empty sky and rests there, much larger" {
   set_time_limit(3m)
-  tab = open_page(width: 390, height: 800, kept: after(15, is_rising: true))
+  tab = open_page(width: 390, height: 800, kept: kept_after(15, is_rising: true))
   expect white_in_sky(tab) < 5
   for time in [6200ms, 2s] {
     wait(time)

@@ -2,9 +2,10 @@
 import json
 import test_tabs { BrowserTab, TestColor, css, open_blank_tab, wait }
 import ./gestures {
-  after, caption, circle, color_at, in_window, open_page, raise_by_key, reload, wind_by_key,
+  caption, circle, color_at, in_window, open_page, raise_by_key, reload, wind_by_key,
 }
 import ./rules/plane { point }
+import ./rules/playing { kept_after }
 import ./rules/progress { start_of }
 import ./rules/telling { Telling }
 
@@ -80,7 +81,7 @@ test "the keyboard tells it again, with night, an empty sky and Shiva as he firs
   at_first = telltale_colors(fresh)
   fresh.close()
 
-  tab = open_page(kept: after(21))
+  tab = open_page(kept: kept_after(21))
   for i, color in telltale_colors(tab) { expect color != at_first[i] }
   tab.press("tab")
   expect tab.is_focused(again)
@@ -96,7 +97,7 @@ test "the keyboard tells it again, with night, an empty sky and Shiva as he firs
 
 test "a later telling that's left before the churning opens at its own start" {
   set_time_limit(3m)
-  tab = open_page(kept: after(21))
+  tab = open_page(kept: kept_after(21))
   tab.click(again)
   circle(tab, 0, 11)
   expect caption(tab)[0] == "Once more around."
@@ -109,7 +110,7 @@ test "the telling's name and its button cover nothing, and the picture keeps its
   (width, height) = each((1280, 800), (568, 320), (390, 800), (320, 568))
   tab = open_blank_tab()
   if width < 1280 { tab.add_touch_screen() }
-  tab.store(:local, "story", json.encode(after(21, telling: :second, is_rising: true)))
+  tab.store(:local, "story", json.encode(kept_after(21, telling: :second, is_rising: true)))
   tab.resize(width, height)
   tab.visit("/")
   tab.set_frame_rate(4)

@@ -1,27 +1,19 @@
 import ./rules/coils { Twist }
 import ./rules/hand { Hand }
 import ./rules/order { Swaps, last_swap, no_swaps, order_of }
-import ./rules/plane { point }
 import ./rules/playing {
-  Goal, Stroke, Style, all_swaps, even_stroke, first, goals, stroke_for, styles,
+  Goal, Stroke, Style, all_swaps, even_stroke, first, goals, make_strokes, pointer, pointer_at,
+  returning, stroke_for, styles,
 }
 import ./rules/progress { Progress }
 import ./rules/telling { Telling }
 import ./rules/tug { to_pixels }
 
-fn draw(edit story: Story, pixels: F64) { story.tick(:pointing(point(0.0, 0.0), pixels)) }
-
-fn returning(telling: Telling, meetings: Int) -> Story {
-  Story.resumed(Progress { telling, twist: :counterclockwise, meetings, is_rising: false })
-}
-
-fn meetings_before(goal: Goal) -> Int {
-  meetings_to_raise * (goal.telling.order().find(goal.treasure) else panic("it's in every telling"))
-}
+fn draw(edit story: Story, pixels: F64) { story.tick(pointer_at(pixels)) }
 
 // The treasure before it has just been raised, and the sea is still stirred.
 fn story_seeking(goal: Goal) -> Story {
-  var story = returning(goal.telling, max(meetings_before(goal) - meetings_to_raise, 0)), tick = 0
+  var story = returning(goal.telling, max(goal.meetings_before() - meetings_to_raise, 0)), tick = 0
   while story.sought() != goal.treasure {
     draw(edit story, to_pixels(story.rhythm().draw_at(tick)))
     tick += 1
@@ -31,7 +23,7 @@ fn story_seeking(goal: Goal) -> Story {
 }
 
 fn story_at_rest(goal: Goal) -> Story {
-  var story = returning(goal.telling, meetings_before(goal))
+  var story = returning(goal.telling, goal.meetings_before())
   for _ in 0..15 * ticks_per_second { draw(edit story, 0.0) }
   story
 }
@@ -204,7 +196,7 @@ test "a steady hand that does just what the page says is never stuck" (first: At
 }
 
 fn last_hint(edit story: Story, played: Stroke) -> Text {
-  for tick in 0..played.ticks { draw(edit story, played.pixels_at(tick)) }
+  make_strokes(edit story, played, 1)
   caption(story).detail
 }
 
@@ -294,11 +286,6 @@ test "nor is a key that's lopsided, at the edges of what's called the rhythm" {
 
 const even_pointer = "More evenly. Keep one speed, out and back."
 const smooth_pointer = "More smoothly. Turn at each flag, without resting."
-
-// What a pointer does in each tick of a stroke.
-fn pointer(ticks: Int, pixels_at: fn(Int) -> F64) -> List<Hand> {
-  List.filled_by(ticks, tick => Hand.pointing(point(0.0, 0.0), pixels_at(tick)))
-}
 
 // Goes from one place to another, in the way that half of a stroke does.
 fn glide(from: F64, to: F64, ticks: Int, style: Style) -> List<Hand> {
@@ -512,7 +499,7 @@ test "the third telling's nectar wants 4.4 seconds, and not the first's 6" {
 test "a return brings no news of a meeting, and then a steady hand is told no fault" {
   set_time_limit(2m)
   (goal, met) = (each(goals), each(0..meetings_to_raise))
-  var story = returning(goal.telling, meetings_before(goal) + met)
+  var story = returning(goal.telling, goal.meetings_before() + met)
   expect hint(story).contains(if goal.treasure == :poison { "lamp" } else { "watch the holes" })
   exact = stroke_for(goal, :blending(each(0, 100)))
   hands = pointer(exact.ticks, tick => exact.pixels_at(tick))

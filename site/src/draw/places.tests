@@ -2,8 +2,9 @@ import ../layout
 import ../rules/coils { Twist, coiled }
 import ../rules/hand { Hand }
 import ../rules/plane { heading }
+import ../rules/playing { drawn_by }
 import ../rules/stance { Team }
-import ../rules/tug { Tug, pixel, to_seconds }
+import ../rules/tug { to_seconds }
 
 // The sizes in these tests are measured from the cutouts.
 data Bounds { left: F64, top: F64, right: F64, bottom: F64 }
@@ -22,12 +23,6 @@ fn Bounds.is_clear_of(self, other: Bounds) -> Bool {
 
 fn Bounds.is_on_stage(self, top: F64 = -525.0) -> Bool {
   @left >= -950.0 and @right <= 950.0 and @top >= top and @bottom <= 505.0
-}
-
-fn drawn_by(pixels: Int) -> Tug {
-  var tug = Tug()
-  for _ in 0..60 { tug = tug.pulled(pixels * pixel) }
-  tug
 }
 
 const mountain_and_tortoise = [

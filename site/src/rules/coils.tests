@@ -1,12 +1,5 @@
-import ./playing { is_whole }
+import ./playing { drawn_by, is_whole }
 import ./serpent { link_count }
-import ./tug { pixel }
-
-fn drawn_by(pixels: Int) -> Tug {
-  var tug = Tug()
-  for _ in 0..60 { tug = tug.pulled(pixels * pixel) }
-  tug
-}
 
 test "as he's drawn, his tail comes in by as much as his head goes out" {
   (twist, pixels) = (each(Twist.all), each(7, 50, 133, 260))

@@ -1,28 +1,8 @@
-import ./plane { point }
-import ./playing { Goal, Stroke, even_stroke, goals }
+import ./playing {
+  Stroke, even_stroke, fumble, goals, kept_after, make_strokes, pointer, returning,
+}
 import ./telling { Telling }
 import ./tug { ticks_per_second }
-
-fn pointer(ticks: Int, pixels_at: fn(Int) -> F64) -> List<Hand> {
-  List.filled_by(ticks, tick => Hand.pointing(point(0.0, 0.0), pixels_at(tick)))
-}
-
-fn kept_at(telling: Telling, place: Int) -> Progress {
-  Progress { telling, twist: :clockwise, meetings: 3 * place, is_rising: false }
-}
-
-fn kept_for(goal: Goal) -> Progress {
-  kept_at(
-    goal.telling,
-    goal.telling.order().find(goal.treasure) else panic("it's in every telling"),
-  )
-}
-
-fn stir(edit story: Story, stroke: Stroke, times: Int) {
-  for hand in pointer(times * stroke.ticks, tick => stroke.pixels_at(tick % stroke.ticks)) {
-    story.tick(hand)
-  }
-}
 
 // A pull of any length and speed, which is held for a time and then let go.
 data Pull { pixels: Pixels, out: Ticks, held: Ticks, back: Ticks }
@@ -40,7 +20,8 @@ fn Pull.stroke(self) -> LoneStroke {
 
 test "no pull after a return wins a meeting" (pull: Pull) {
   set_time_limit(2m)
-  for kept in goals.map(kept_for) {
+  for goal in goals {
+    kept = kept_after(goal.meetings_before(), telling: goal.telling)
     expect after_return(kept, pull.stroke()).churn.meetings == kept.meetings
   }
 }
@@ -48,8 +29,8 @@ test "no pull after a return wins a meeting" (pull: Pull) {
 test "no pull after a press wins a meeting" (telling: Telling, pull: Pull) {
   set_time_limit(2m)
   for place in 1..=4 {
-    var story = Story.resumed(kept_at(telling, place))
-    stir(edit story, even_stroke(30, 400), 5)
+    var story = returning(telling, 3 * place)
+    fumble(edit story, 5)
     expect after_press(story, pull.stroke()).churn.meetings == 3 * place
   }
 }
@@ -57,8 +38,8 @@ test "no pull after a press wins a meeting" (telling: Telling, pull: Pull) {
 test "no pull wins a meeting after a trembling rest, wherever that was" (spot: Pixels, pull: Pull) {
   set_time_limit(2m)
   for goal in goals {
-    var story = Story.resumed(kept_for(goal))
-    stir(edit story, Stroke { ..even_stroke(30, 400), from: F64(spot) }, 25)
+    var story = returning(goal.telling, goal.meetings_before())
+    make_strokes(edit story, Stroke { ..even_stroke(30, 400), from: F64(spot) }, 25)
     rest = pointer(goal.rhythm().period, tick => F64(spot + tick / 6 % 2 * 20))
     stroke = LoneStroke { ..pull.stroke(), before: List.filled(ticks_per_second, Hand.away) }
     expect after_rest(story, spot * pixel, rest, stroke)?.churn.meetings == story.churn.meetings

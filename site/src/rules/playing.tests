@@ -1,13 +1,17 @@
-// Helpers that the tests of the rules share.
+// Helpers for playing the rules without a page. It has no tests of its own.
 import math { pi }
 import ./churn { Churn }
+import ./coils { Twist }
+import ./hand { Hand }
 import ./order { Swaps }
-import ./plane { mix }
+import ./plane { mix, point }
+import ./progress { Progress }
 import ./rhythm { Rhythm }
 import ./serpent { Serpent }
+import ./story { Story }
 import ./telling { Telling }
 import ./treasure { Treasure }
-import ./tug { pixel }
+import ./tug { Tug, pixel }
 
 // A treasure, as it's sought in one telling.
 pub data Goal { telling: Telling, treasure: Treasure }
@@ -26,6 +30,32 @@ pub fn Goal.rhythm(self) -> Rhythm { @telling.rhythm(@treasure) }
 // doesn't count.
 pub fn Goal.most_strokes(self) -> Int {
   if @treasure == :conch { 7 } else { 6 }
+}
+
+// How many meetings there have been when the search for it begins, in the usual order.
+pub fn Goal.meetings_before(self) -> Int {
+  3 * (@telling.order().find(@treasure) else panic("it's in every telling"))
+}
+
+// What's kept after so many meetings.
+pub fn kept_after(
+  meetings: Int,
+  telling: Telling = :first,
+  twist: Twist = :counterclockwise,
+  is_rising: Bool = false,
+) -> Progress {
+  Progress { telling, twist, meetings, is_rising }
+}
+
+// The story that a return finds after so many meetings.
+pub fn returning(telling: Telling, meetings: Int) -> Story {
+  Story.resumed(kept_after(meetings, telling: telling))
+}
+
+pub fn drawn_by(pixels: Int) -> Tug {
+  var tug = Tug()
+  for _ in 0..60 { tug = tug.pulled(pixels * pixel) }
+  tug
 }
 
 pub fn after_strokes(take churn: Churn, rhythm: Rhythm, strokes: Int) -> Churn {
@@ -80,6 +110,25 @@ fn Style.way_out(self, time: F64) -> F64 {
       covered / (1.0 + 2.0 * (on_ramp - ramp))
     }
   }
+}
+
+// A pointer that asks for him to be drawn out by this much.
+pub fn pointer_at(pixels: F64) -> Hand { :pointing(point(0.0, 0.0), pixels) }
+
+// What a pointer does in each of so many ticks.
+pub fn pointer(ticks: Int, pixels_at: fn(Int) -> F64) -> List<Hand> {
+  List.filled_by(ticks, tick => pointer_at(pixels_at(tick)))
+}
+
+pub fn make_strokes(edit story: Story, stroke: Stroke, times: Int) {
+  for tick in 0..times * stroke.ticks {
+    story.tick(pointer_at(stroke.pixels_at(tick % stroke.ticks)))
+  }
+}
+
+// Makes strokes that are too small for any holes to meet.
+pub fn fumble(edit story: Story, times: Int) {
+  make_strokes(edit story, even_stroke(30, 400), times)
 }
 
 pub fn raises(goal: Goal, strokes: [Stroke]) -> Bool {

@@ -1,30 +1,15 @@
 // Putting a treasure off, in the rules.
+import ./coils { Twist }
 import ./hand { Hand }
-import ./order { Swaps, order_of }
-import ./plane { point }
-import ./playing { Goal, Stroke, Style, all_swaps, even_stroke, stroke_for, styles }
-import ./progress { Progress }
-import ./rhythm { Manner }
+import ./playing {
+  Goal, all_swaps, even_stroke, fumble, kept_after, make_strokes, pointer_at, returning, stroke_for,
+  styles,
+}
 import ./steady_hand { raise_everything }
 import ./story { Story }
 import ./telling { Telling }
 import ./treasure { Treasure }
-import ./tug { ticks_per_second, to_pixels }
-
-fn returning(telling: Telling, meetings: Int) -> Story {
-  Story.resumed(Progress { telling, twist: :clockwise, meetings, is_rising: false })
-}
-
-fn pointer_at(pixels: F64) -> Hand { :pointing(point(0.0, 0.0), pixels) }
-
-fn make_strokes(edit story: Story, stroke: Stroke, times: Int) {
-  for tick in 0..times * stroke.ticks {
-    story.tick(pointer_at(stroke.pixels_at(tick % stroke.ticks)))
-  }
-}
-
-// These are too small to make any holes meet.
-fn fumble(edit story: Story, times: Int) { make_strokes(edit story, even_stroke(30, 400), times) }
+import ./tug { ticks_per_second }
 
 fn wait_for_rising(edit story: Story) {
   while story.churn.phase() is :rising(_) { story.tick(:away) }
@@ -40,7 +25,8 @@ test "any treasure can be put off after five strokes, unless that would move the
 }
 
 test "the lamp goes out for five strokes, and a second press changes the two back" {
-  var story = returning(each(Telling.all), each(3, 6, 9, 12))
+  kept = kept_after(each(3, 6, 9, 12), telling: each(Telling.all), twist: each(Twist.all))
+  var story = Story.resumed(kept)
   usual = story.churn.order()
   for is_usual in [false, true] {
     fumble(edit story, 5)

@@ -1,5 +1,5 @@
 import ./plane { point }
-import ./playing { is_whole }
+import ./playing { is_whole, pointer_at }
 
 fn just_wound(telling: Telling) -> Story {
   var story = Story(telling)
@@ -11,9 +11,7 @@ test "a steady hand finishes what a wild one began" {
   telling = each(Telling.all)
   var story = just_wound(telling)
   while story.act != :churning { story.tick(:away) }
-  for tick in 0..1000 {
-    story.tick(:pointing(point(0.0, 0.0), F64(tick * tick % 300)))
-  }
+  for tick in 0..1000 { story.tick(pointer_at(F64(tick * tick % 300))) }
 
   expect raise_everything(story, each(Manner.all)).story.churn.raised() == telling.order()
 }

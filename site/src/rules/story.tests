@@ -1,7 +1,7 @@
 import math { tau }
 import random
 import ./plane { Point, heading, point }
-import ./playing { furthest_move, is_whole, jump }
+import ./playing { furthest_move, is_whole, jump, kept_after, returning }
 import ./churn { all_meetings }
 import ./serpent { waist }
 import ./tug { pixel }
@@ -184,10 +184,6 @@ test "one key, pressed and let go in time, raises every treasure within five min
   expect story.churn.phase() == :finished
 }
 
-fn returning(telling: Telling, twist: Twist, meetings: Int, is_rising: Bool = false) -> Story {
-  Story.resumed(Progress { telling, twist, meetings, is_rising })
-}
-
 test "on a return he lies just as he did at rest, whichever way he was wound" {
   twist = each(Twist.all)
   wound = wind_smoothly(tick => pointing_round(twist, F64(tick) / 240.0, 300.0))
@@ -204,7 +200,7 @@ test "a story that's left as the coils tighten opens at its telling's start" {
 test "no return wins a meeting, however long he's left alone" {
   set_time_limit(2m)
   meetings = each(0..=all_meetings)
-  var story = returning(each(Telling.all), :clockwise, meetings)
+  var story = returning(each(Telling.all), meetings)
   story.play(:away, 60 * ticks_per_second)
   expect story.churn.meetings == meetings and story.churn.sea == Sea.still()
 }
@@ -212,7 +208,7 @@ test "no return wins a meeting, however long he's left alone" {
 test "a rising that was cut short plays in full, and one that had finished doesn't play" {
   (telling, place) = (each(Telling.all), each(0..7))
   treasure = telling.order()[place]
-  var story = returning(telling, :clockwise, 3 * (place + 1), is_rising: true)
+  var story = Story.resumed(kept_after(3 * (place + 1), telling: telling, is_rising: true))
   story.play(:away, (if place == 0 { 11 } else { 7 }) * ticks_per_second - 1)
   expect story.churn.phase() == :rising(treasure)
   story.tick(:away)
