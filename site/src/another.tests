@@ -1,9 +1,9 @@
 // "Try another first", as the page plays it.
 import json
-import test_tabs { BoundingBox, BrowserTab, TestColor, css, open_blank_tab, wait }
+import test_tabs { BoundingBox, BrowserTab, TestColor, css, wait }
 import ./gestures {
-  beads, caption, color_at, even_stroke, find_track, in_window, open_page, raise_by_key, reload,
-  stroke, wind_by_key,
+  another, beads, caption, color_at, even_stroke, expect_to_raise, find_track, in_window,
+  marker_color, open_page, open_small, raise_by_key, reach_of, reload, stroke, wind_by_key,
 }
 import ./layout
 import ./rules/plane { point }
@@ -13,12 +13,7 @@ import ./rules/treasure { Treasure }
 
 with test_tabs
 
-const another = "Try another first"
 const seek_cow = "Something gentle waits for long, unhurried strokes."
-
-fn open_small(kept: Progress? = none) -> BrowserTab {
-  open_page(width: 800, height: 400, kept: kept)
-}
 
 fn make_wrong_strokes(tab: BrowserTab, sought: Treasure, times: Int) {
   for _ in 0..times { even_stroke(tab, F64(sought.pixels), 1200ms) }
@@ -27,15 +22,6 @@ fn make_wrong_strokes(tab: BrowserTab, sought: Treasure, times: Int) {
 fn put_off(tab: BrowserTab, sought: Treasure) {
   make_wrong_strokes(tab, sought, 8)
   tab.click(another)
-}
-
-// Raises each of these by the key, at its pace, and waits for it to rise.
-fn expect_to_raise(tab: BrowserTab, treasures: [(Str, Duration)]) {
-  for (name, time) in treasures {
-    title = raise_by_key(tab, time)
-    expect title.contains(name) and not tab.is_visible(another)
-    while caption(tab)[0] == title { wait(1s) }
-  }
 }
 
 // Looks along the track for the lamp's red flame, which hangs below it.
@@ -73,11 +59,11 @@ test "the moon is put off for the cow, and is then sought with a clue that's tru
   expect beads(tab) == [100, 100, 0, 0, 0, 0, 0] and color_at(tab, -507.0, -464.0).r > 200
   expect not has_moon(tab) and not has_crescent(tab)
   expect caption(tab)[0] == "Something pale waits for an easy swing."
-  expect_to_raise(tab, [("moon", 2900ms)])
+  expect_to_raise(tab, [(:moon, 2900ms)])
   expect has_moon(tab) and has_crescent(tab)
 
   tab.resize(568, 320)
-  expect_to_raise(tab, [("conch", 1200ms), ("elephant", 4800ms), ("tree", 2300ms), ("nectar", 6s)])
+  expect_to_raise(tab, [(:conch, 1200ms), (:elephant, 4800ms), (:tree, 2300ms), (:nectar, 6s)])
 }
 
 // A line through the five treasures and Shiva's crescent, and one through the morning below them.
@@ -94,13 +80,13 @@ test "the moon is put off three times, and the sky ends as it always does" {
   usual.close()
 
   tab = open_small(kept: kept_after(3))
-  for instead in [("cow", 4s), ("conch", 1200ms), ("elephant", 4800ms)] {
+  for instead in [(Treasure.cow, 4s), (Treasure.conch, 1200ms), (Treasure.elephant, 4800ms)] {
     expect caption(tab)[0].starts_with("Something pale")
     put_off(tab, :moon)
     expect_to_raise(tab, [instead])
   }
 
-  expect_to_raise(tab, [("moon", 2900ms), ("tree", 2300ms), ("nectar", 6s)])
+  expect_to_raise(tab, [(:moon, 2900ms), (:tree, 2300ms), (:nectar, 6s)])
   wait(10s)
   expect sky(tab) == usual_sky
 }
@@ -114,12 +100,12 @@ test "putting off the one that took a treasure's place brings back the usual ord
   expect caption(tab)[0] == "Something vast lies far out. Go long and very slow."
   expect tab.stored(:local, "story") == json.encode(kept_after(3, telling: :third))
   expect_to_raise(tab, [
-    ("elephant", 6s),
-    ("moon", 4s),
-    ("tree", 1800ms),
-    ("cow", 3s),
-    ("conch", 1200ms),
-    ("nectar", 4400ms),
+    (:elephant, 6s),
+    (:moon, 4s),
+    (:tree, 1800ms),
+    (:cow, 3s),
+    (:conch, 1200ms),
+    (:nectar, 4400ms),
   ])
 }
 
@@ -155,20 +141,20 @@ test "a return finds the changed order, and the next telling has its usual one" 
   reload(tab)
   expect has_moon(tab) and not has_elephant(tab)
   expect caption(tab)[0] == "Something vast lies further out. Go long and unhurried."
-  expect_to_raise(tab, [("elephant", 3600ms)])
+  expect_to_raise(tab, [(:elephant, 3600ms)])
   expect has_elephant(tab)
 
   tab.resize(568, 320)
-  expect_to_raise(tab, [("cow", 5200ms), ("nectar", 7600ms)])
+  expect_to_raise(tab, [(:cow, 5200ms), (:nectar, 7600ms)])
   tab.click("Tell it again")
   wind_by_key(tab)
   expect_to_raise(tab, [
-    ("poison", 1800ms),
-    ("elephant", 6s),
-    ("moon", 4s),
-    ("tree", 1800ms),
-    ("cow", 3s),
-    ("conch", 1200ms),
+    (:poison, 1800ms),
+    (:elephant, 6s),
+    (:moon, 4s),
+    (:tree, 1800ms),
+    (:cow, 3s),
+    (:conch, 1200ms),
   ])
 }
 
@@ -179,7 +165,7 @@ test "beginning again starts in the usual order" {
   tab.click("Begin again")
   tab.click("Return it to the sea")
   wind_by_key(tab)
-  expect_to_raise(tab, [("poison", 1800ms), ("moon", 2900ms)])
+  expect_to_raise(tab, [(:poison, 1800ms), (:moon, 2900ms)])
 }
 
 test "a story that was kept before there were changed orders opens where it was left" {
@@ -234,27 +220,19 @@ test "of two level tabs the later press is kept, and no press brings back a wipe
 
 fn expect_button_keeps_clear(tab: BrowserTab, width: Int, height: Int) {
   (canvas, button) = (tab.bounding_box(css("canvas")), tab.bounding_box(another))
-  track = layout.fit(canvas.width, canvas.height).track
+  reach = reach_of(layout.fit(canvas.width, canvas.height).track)
 
   // Every figure stands on the banks or above them, but for the tortoise, who's over the place
-  // where the holes meet. A flag reaches 34 pixels out and 47 up, and the lamp 34 out and 75 down.
+  // where the holes meet.
   parts = [
     in_window(tab, point(-950.0, -1300.0), point(950.0, 10.0)),
     in_window(tab, point(-230.0, 10.0), point(230.0, 510.0)),
-    in_window(
-      tab,
-      track.rest - point(284.0, 47.0) * track.size,
-      track.rest + point(34.0, 75.0) * track.size,
-    ),
+    in_window(tab, reach.top_left, reach.end_of_lamp),
   ] + ["footer", ".unkept"].map(part => tab.bounding_box(css(part)))
   expect not parts.any(part => part.overlaps(button))
 
   // A thumb on the track, its marker or a flag is 24 of the screen's pixels from the button.
-  flags = in_window(
-    tab,
-    track.rest - point(284.0, 47.0) * track.size,
-    track.rest + point(34.0, 10.0) * track.size,
-  )
+  flags = in_window(tab, reach.top_left, reach.end_of_flags)
   expect not flags.overlaps(BoundingBox {
     x: button.x - 24.0,
     y: button.y - 24.0,
@@ -266,22 +244,15 @@ fn expect_button_keeps_clear(tab: BrowserTab, width: Int, height: Int) {
   expect button.y >= 0.0 and button.y + button.height <= F64(height)
 }
 
-// The first telling's elephant is sought.
-fn open_sized(width: Int, height: Int, is_touched: Bool) -> BrowserTab {
-  tab = open_blank_tab()
-  if is_touched { tab.add_touch_screen() }
-  tab.store(:local, "story", json.encode(kept_after(12)))
-  tab.resize(width, height)
-  tab.visit("/")
-  tab.set_frame_rate(5)
-  wait(400ms)
-  tab
-}
-
 test "the button covers nothing, the picture keeps its size, and the keyboard can press it" {
   set_time_limit(3m)
   (width, height) = each((1280, 800), (568, 320), (390, 800), (320, 568), (375, 553))
-  tab = open_sized(width, height, width < 1280)
+  tab = open_page(
+    width: width,
+    height: height,
+    kept: kept_after(12),
+    has_touch_screen: width < 1280,
+  )
   picture = tab.bounding_box(css("canvas"))
   make_wrong_strokes(tab, :elephant, 8)
   expect tab.bounding_box(css("canvas")) == picture
@@ -296,8 +267,7 @@ test "the button covers nothing, the picture keeps its size, and the keyboard ca
   tab.key_down("left")
   wait(1200ms)
   (near, size) = find_track(tab)
-  expect tab.color_at(css("canvas"), near.x - 250.0 * size, near.y)
-    == TestColor { r: 47, g: 165, b: 131, a: 255 }
+  expect tab.color_at(css("canvas"), near.x - 250.0 * size, near.y) == marker_color
 }
 
 // Short phones, and windows on both sides of each shape at which the track or the button moves.
@@ -308,7 +278,12 @@ const awkward_windows = [
 
 test "it keeps clear in a window of any shape, even if the story can't be kept" {
   set_time_limit(5m)
-  tab = open_sized(568, 320, each(true, false))
+  tab = open_page(
+    width: 568,
+    height: 320,
+    kept: kept_after(12),
+    has_touch_screen: each(true, false),
+  )
   tab.set_storage_full(true)
   put_off(tab, :elephant)
   make_wrong_strokes(tab, :tree, 8)

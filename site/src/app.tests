@@ -1,7 +1,7 @@
 import test_tabs { BrowserTab, TestColor, css, wait }
 import ./gestures {
-  caption, circle, find_track, raise_by_key, wind_by_key, color_at, is_serpent_at, open_page,
-  point_to, stroke, even_stroke, wind,
+  caption, circle, color_at, even_stroke, expect_to_raise, find_track, flag_color, is_serpent_at,
+  marker_color, open_page, open_small, point_to, stroke, wind, wind_by_key,
 }
 import ./layout
 import ./rules/plane { point }
@@ -115,30 +115,19 @@ test "the flags are a stroke apart, and the bead between them is under the point
   wind(tab)
   point_to(tab, -650.0, -200.0)
   wait(1s)
-  red = TestColor { r: 216, g: 64, b: 44, a: 255 }
-  expect color_at(tab, -550.0, 92.0) == red and color_at(tab, -740.0, 92.0) == red
-  expect color_at(tab, -650.0, 126.0) == TestColor { r: 47, g: 165, b: 131, a: 255 }
+  expect color_at(tab, -550.0, 92.0) == flag_color and color_at(tab, -740.0, 92.0) == flag_color
+  expect color_at(tab, -650.0, 126.0) == marker_color
 }
 
 test "the whole story can be played with one key, from the poison to the nectar" {
   set_time_limit(10m)
-  tab = open_page(width: 800, height: 400)
+  tab = open_small()
   wind_by_key(tab)
-  treasures = [
-    (2s, "Halahala, the poison"),
-    (2800ms, "Chandra, the moon"),
-    (4s, "Kamadhenu, the cow of plenty"),
-    (1200ms, "Shankha, the conch"),
-    (4800ms, "Airavata, the white elephant"),
-    (2400ms, "Parijata, the flowering tree"),
-    (6s, "Amrita, the nectar of immortality"),
-  ]
-  for i, (time, title) in treasures {
-    expect tab.name_of(css(".tally")) == "{i} of 7 raised"
-    expect raise_by_key(tab, time) == title
-    while caption(tab)[0] == title { wait(2s) }
-  }
-
+  expect tab.name_of(css(".tally")) == "0 of 7 raised"
+  expect_to_raise(tab, [
+    (:poison, 2s), (:moon, 2800ms), (:cow, 4s), (:conch, 1200ms), (:elephant, 4800ms),
+    (:tree, 2400ms), (:nectar, 6s),
+  ])
   expect caption(tab)[0] == "The nectar is won, and morning comes."
   expect tab.name_of(css(".tally")) == "7 of 7 raised"
 
@@ -149,13 +138,9 @@ test "the whole story can be played with one key, from the poison to the nectar"
 
 test "a pointer that keeps an even speed raises the cow" {
   set_time_limit(5m)
-  tab = open_page(width: 800, height: 400)
+  tab = open_small()
   wind_by_key(tab)
-  for time in [2s, 2800ms] {
-    title = raise_by_key(tab, time)
-    while caption(tab)[0] == title { wait(2s) }
-  }
-
+  expect_to_raise(tab, [(:poison, 2s), (:moon, 2800ms)])
   for _ in 0..5 { even_stroke(tab, 220.0, 4s) }
   expect caption(tab)[0] == "Kamadhenu, the cow of plenty"
   expect tab.name_of(css(".tally")) == "3 of 7 raised"

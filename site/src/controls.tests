@@ -1,5 +1,5 @@
 import test_tabs { css, role, wait }
-import ./gestures { caption, key_stroke, open_page, raise_by_key, wind_by_key }
+import ./gestures { caption, key_stroke, open_page, open_small, raise_by_key, wind_by_key }
 import ./rules/music { Note }
 import ./speaker { Speaker }
 
@@ -17,7 +17,7 @@ test "the story can be read, and put away" {
 
 test "beginning again asks first, but only if something would be lost" {
   set_time_limit(3m)
-  tab = open_page(width: 800, height: 400)
+  tab = open_small()
   start = caption(tab)
   wind_by_key(tab)
   tab.click("Begin again")
@@ -36,7 +36,7 @@ test "beginning again asks first, but only if something would be lost" {
 
 test "sound is off until it's asked for, and the key still works after the button" {
   set_time_limit(3m)
-  tab = open_page(width: 800, height: 400)
+  tab = open_small()
   expect tab.attribute("Sound", "aria-pressed") == "false"
   tab.click("Sound")
   expect tab.attribute("Sound", "aria-pressed") == "true"
@@ -56,7 +56,7 @@ FakeSpeaker is Speaker {
 
 test "notes sound only while the sound is on" with Speaker = FakeSpeaker {} {
   set_time_limit(3m)
-  tab = open_page(width: 800, height: 400)
+  tab = open_small()
   wind_by_key(tab)
   key_stroke(tab, 2s)
   expect Speaker.sounding.is_empty()

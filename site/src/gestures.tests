@@ -1,20 +1,39 @@
-// What the page tests do with the pointer, and how they look at the canvas.
+// Helpers that open the page, play it and look at it. It has no tests of its own.
 import json
 import math { tau }
 import test_tabs { BoundingBox, BrowserTab, TestColor, css, open_blank_tab, wait }
-import ./layout
-import ./rules/plane { Point }
+import ./layout { Track }
+import ./rules/plane { Point, point }
 import ./rules/progress { Progress }
+import ./rules/treasure { Treasure }
+
+pub const another = "Try another first"
+pub const again = "Tell it again"
+
+// The track's marker, and the middle of a flag's pennant.
+pub const marker_color = TestColor { r: 47, g: 165, b: 131, a: 255 }
+pub const flag_color = TestColor { r: 216, g: 64, b: 44, a: 255 }
 
 // Few frames make a long story quick to test.
-pub fn open_page(width: Int = 1280, height: Int = 800, kept: Progress? = none) -> BrowserTab {
+pub fn open_page(
+  width: Int = 1280,
+  height: Int = 800,
+  kept: Progress? = none,
+  has_touch_screen: Bool = false,
+) -> BrowserTab {
   tab = open_blank_tab()
+  if has_touch_screen { tab.add_touch_screen() }
   if kept is some(progress) { tab.store(:local, "story", json.encode(progress)) }
   tab.resize(width, height)
   tab.visit("/")
   tab.set_frame_rate(5)
   wait(400ms)
   tab
+}
+
+// So does a small picture.
+pub fn open_small(kept: Progress? = none) -> BrowserTab {
+  open_page(width: 800, height: 400, kept: kept)
 }
 
 pub fn reload(tab: BrowserTab) {
@@ -35,6 +54,20 @@ pub fn find_track(tab: BrowserTab) -> (Point, F64) {
   box = tab.bounding_box(css("canvas"))
   fitted = layout.fit(box.width, box.height)
   (fitted.origin + fitted.track.rest * fitted.scale, fitted.track.size * fitted.scale)
+}
+
+// The corners of what's drawn on the stage for the longest stroke: the flags with the marker, and
+// then the lamp, which hangs below them.
+pub data TrackReach { top_left: Point, end_of_flags: Point, end_of_lamp: Point }
+
+// A flag reaches 34 pixels out, 47 up and 10 down, and the lamp 34 out and 75 down. These are
+// measured from the cutouts, and not taken from the code.
+pub fn reach_of(track: Track) -> TrackReach {
+  TrackReach {
+    top_left: track.rest - point(F64(Treasure.nectar.pixels) + 34.0, 47.0) * track.size,
+    end_of_flags: track.rest + point(34.0, 10.0) * track.size,
+    end_of_lamp: track.rest + point(34.0, 75.0) * track.size,
+  }
 }
 
 // Where a part of the stage is in the window.
@@ -138,4 +171,25 @@ pub fn raise_by_key(tab: BrowserTab, time: Duration) -> Text {
   }
 
   caption(tab)[0]
+}
+
+table title_of(treasure: Treasure) -> Str {
+  :poison   => "Halahala, the poison"
+  :moon     => "Chandra, the moon"
+  :cow      => "Kamadhenu, the cow of plenty"
+  :conch    => "Shankha, the conch"
+  :elephant => "Airavata, the white elephant"
+  :tree     => "Parijata, the flowering tree"
+  :nectar   => "Amrita, the nectar of immortality"
+}
+
+// Raises each of these by the key, at its pace, and waits for it to rise.
+pub fn expect_to_raise(tab: BrowserTab, treasures: [(Treasure, Duration)]) {
+  raised_before = beads(tab).count(full => full == 100)
+  for i, (treasure, time) in treasures {
+    expect tab.name_of(css(".tally")) == "{raised_before + i} of 7 raised"
+    title = raise_by_key(tab, time)
+    expect title == title_of(treasure) and not tab.is_visible(another) and not tab.is_visible(again)
+    while caption(tab)[0] == title { wait(1s) }
+  }
 }

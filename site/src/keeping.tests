@@ -1,8 +1,8 @@
 // Reloads, other tabs, and a browser that won't save.
-import test_tabs { BrowserTab, TestColor, becomes_true, css, role, wait }
+import test_tabs { BrowserTab, TestColor, becomes_true, css, wait }
 import ./gestures {
-  beads, caption, circle, color_at, is_serpent_at, key_stroke, key_times, open_page, point_to,
-  raise_by_key, reload, wind, wind_by_key,
+  beads, caption, circle, color_at, is_serpent_at, key_stroke, key_times, open_page, open_small,
+  point_to, raise_by_key, reload, wind, wind_by_key,
 }
 import ./rules/playing { kept_after }
 
@@ -12,10 +12,6 @@ const lead_him = "Lead Vasuki twice around the mountain."
 const poison_rises = "Halahala, the poison"
 const seek_moon = "Something pale lies further out. Slow to an easy swing."
 const unkept = "The story can't be kept in this browser."
-
-fn open_small(kept: Progress? = none) -> BrowserTab {
-  open_page(width: 800, height: 400, kept: kept)
-}
 
 fn meetings(tab: BrowserTab) -> Int { beads(tab).sum(full => (full + 1) / 33) }
 

@@ -1,9 +1,8 @@
 import test_tabs { css }
-import ./gestures { open_page }
+import ./gestures { TrackReach, open_page, reach_of }
 import ./rules/coils { Twist, coiled }
 import ./rules/plane { heading }
 import ./rules/telling { Telling }
-import ./rules/treasure { Treasure }
 import ./rules/tug { Tug, ticks_per_second }
 
 data Canvas { width: Side, height: Side }
@@ -84,17 +83,14 @@ fn expect_room_for_thumb(width: Int, height: Int) {
   expect fitted.scale == min(F64(canvas.width) / 1900.0, F64(canvas.height) / 1030.0)
   expect fitted.flag_at(0).x - fitted.flag_at(Treasure.conch.pixels).x >= 60.0
 
-  // A flag reaches 34 pixels out, 47 up and 10 down, and the lamp 34 out and 75 down.
-  (rest, size) = (fitted.track.rest, fitted.track.size)
-  top_left = rest - point(F64(Treasure.nectar.pixels) + 34.0, 47.0) * size
-  bottom_right = rest + point(34.0, 75.0) * size
+  TrackReach { top_left, end_of_flags, end_of_lamp } = reach_of(fitted.track)
   margin = F64(24 - border) / fitted.scale
-  expect canvas.shows(top_left, margin) and canvas.shows(rest + point(34.0, 10.0) * size, margin)
-  expect canvas.shows(bottom_right, 0.0)
+  expect canvas.shows(top_left, margin) and canvas.shows(end_of_flags, margin)
+  expect canvas.shows(end_of_lamp, 0.0)
 
   // The holes meet within 190 pixels of the middle, and above 470. Outside that, the lowest part of
   // any figure is the tortoise's head.
-  expect top_left.y > 470.0 or (bottom_right.x < -190.0 and top_left.y > 70.0)
+  expect top_left.y > 470.0 or (end_of_lamp.x < -190.0 and top_left.y > 70.0)
 }
 
 test "in any window the track has room for a thumb, and covers nothing" (size: Viewport) {

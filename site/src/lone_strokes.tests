@@ -1,11 +1,12 @@
 // A lone stroke wins no meeting, as the page plays it.
 import test_tabs { BrowserTab, css, wait }
-import ./gestures { beads, caption, even_stroke, key_stroke, open_page, reload, stroke }
+import ./gestures {
+  another, beads, caption, even_stroke, key_stroke, open_page, open_small, reload, stroke,
+}
 import ./rules/playing { kept_after }
 
 with test_tabs
 
-const another = "Try another first"
 const seek_conch = "Something small lies close in. Make short, quick strokes."
 
 // These two take a point of the window.
@@ -44,7 +45,7 @@ test "taps on a phone's sky win no meeting" {
 
 test "key strokes with rests at the flags win the conch nothing, and its rhythm then raises it" {
   set_time_limit(5m)
-  tab = open_page(width: 800, height: 400, kept: kept_after(9))
+  tab = open_small(kept: kept_after(9))
   for _ in 0..4 { key_stroke(tab, 12s) }
   expect beads(tab) == [100, 100, 100, 0, 0, 0, 0]
   reload(tab)

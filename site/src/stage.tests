@@ -3,18 +3,15 @@ import json
 import math { tau }
 import test_tabs { BrowserTab, TestColor, becomes_true, css, wait }
 import ./gestures {
-  caption, circle, color_at, find_track, is_serpent_at, key_times, open_page, point_to,
-  raise_by_key, reload, stroke, wind_by_key,
+  caption, circle, color_at, find_track, flag_color, is_serpent_at, key_times, marker_color,
+  open_page, open_small, point_to, raise_by_key, reload, stroke, wind_by_key,
 }
-import ./rules/plane { Point, point }
+import ./rules/plane { Point }
 import ./rules/playing { first, kept_after }
 import ./rules/telling { Telling }
 import ./rules/treasure { Treasure }
 
 with test_tabs
-
-const bead_color = TestColor { r: 47, g: 165, b: 131, a: 255 }
-const flag_color = TestColor { r: 216, g: 64, b: 44, a: 255 }
 
 fn is_drawn_out(tab: BrowserTab) -> Bool {
   wait(1200ms)
@@ -135,7 +132,7 @@ test "a pointer lets go when the window loses focus, and takes hold again when i
 // Whether the bead between the flags comes to rest this far out.
 fn is_drawn_by(tab: BrowserTab, pixels: F64) -> Bool {
   wait(1200ms)
-  color_at(tab, -560.0 - pixels, 126.0) == bead_color
+  color_at(tab, -560.0 - pixels, 126.0) == marker_color
 }
 
 test "a held key lets go when the window loses focus, though its release is never heard" {
@@ -169,7 +166,7 @@ test "a held key keeps him at the flag as the mouse moves and leaves, and then h
 
 test "a held key goes on winding him as the mouse moves and leaves" {
   set_time_limit(3m)
-  tab = open_page(width: 800, height: 400)
+  tab = open_small()
   tab.key_down("left")
   wait(1s)
   point_to(tab, 0.0, -200.0)
@@ -265,7 +262,7 @@ fn churn_until_rising(tab: BrowserTab, time: Duration) {
 test "the poison flickers, unless reduced motion is asked for" {
   set_time_limit(3m)
   is_reduced = each(false, true)
-  tab = open_page(width: 800, height: 400)
+  tab = open_small()
   tab.set_reduced_motion(is_reduced)
   wind_by_key(tab)
   churn_until_rising(tab, 2s)
@@ -284,7 +281,7 @@ const morning_ornaments = [
 
 test "with reduced motion, no treasure sways as it's shown, and the morning is still" {
   set_time_limit(10m)
-  tab = open_page(width: 800, height: 400)
+  tab = open_small()
   tab.set_reduced_motion(true)
   wind_by_key(tab)
   for time in key_times {
@@ -308,7 +305,7 @@ test "with reduced motion, no treasure sways as it's shown, and the morning is s
 
 test "the story keeps its pace on a screen that's quicker or slower than its ticks" {
   set_time_limit(5m)
-  tab = open_page(width: 800, height: 400)
+  tab = open_small()
   wind_by_key(tab)
   tab.set_frame_rate(each(50, 144))
   wait(200ms)
@@ -317,7 +314,7 @@ test "the story keeps its pace on a screen that's quicker or slower than its tic
   tab.key_down("left")
   wait(480ms)
   (near, size) = find_track(tab)
-  expect tab.color_at(css("canvas"), near.x - 136.0 * size, near.y) == bead_color
+  expect tab.color_at(css("canvas"), near.x - 136.0 * size, near.y) == marker_color
 }
 
 test "with Alt or Command, the key is left to the browser" {

@@ -1,8 +1,7 @@
 // The three tellings, as the page plays them.
-import json
-import test_tabs { BrowserTab, TestColor, css, open_blank_tab, wait }
+import test_tabs { BrowserTab, TestColor, css, wait }
 import ./gestures {
-  caption, circle, color_at, in_window, open_page, raise_by_key, reload, wind_by_key,
+  again, caption, circle, color_at, expect_to_raise, in_window, open_page, reload, wind_by_key,
 }
 import ./rules/plane { point }
 import ./rules/playing { kept_after }
@@ -11,29 +10,22 @@ import ./rules/telling { Telling }
 
 with test_tabs
 
-const again = "Tell it again"
 const lead_him = "Lead Vasuki twice around the mountain."
 
 fn telling_shown(tab: BrowserTab) -> Text { tab.texts(css(".telling")).join("") }
 
-// Holds and releases the key for half of each pace, and expects each name in turn.
-fn play_through(telling: Telling, treasures: [(Str, Duration)]) -> BrowserTab {
+fn open_and_wind(telling: Telling) -> BrowserTab {
   tab = open_page(width: 568, height: 320, kept: start_of(telling))
   wind_by_key(tab)
-  for (name, time) in treasures {
-    title = raise_by_key(tab, time)
-    expect title.contains(name) and not tab.is_visible(again)
-    while caption(tab)[0] == title { wait(1s) }
-  }
-
   tab
 }
 
 test "the key plays the first telling, and the second can then be begun" {
   set_time_limit(10m)
-  tab = play_through(:first, [
-    ("poison", 1800ms), ("moon", 2900ms), ("cow", 4s), ("conch", 1200ms), ("elephant", 4800ms),
-    ("tree", 2300ms), ("nectar", 6s),
+  tab = open_and_wind(:first)
+  expect_to_raise(tab, [
+    (:poison, 1800ms), (:moon, 2900ms), (:cow, 4s), (:conch, 1200ms), (:elephant, 4800ms),
+    (:tree, 2300ms), (:nectar, 6s),
   ])
   expect telling_shown(tab) == "First telling"
   tab.click(again)
@@ -42,9 +34,10 @@ test "the key plays the first telling, and the second can then be begun" {
 
 test "the key plays the second telling, and the third can then be begun" {
   set_time_limit(10m)
-  tab = play_through(:second, [
-    ("poison", 1800ms), ("tree", 3200ms), ("conch", 1200ms), ("elephant", 3600ms), ("moon", 2200ms),
-    ("cow", 5200ms), ("nectar", 7600ms),
+  tab = open_and_wind(:second)
+  expect_to_raise(tab, [
+    (:poison, 1800ms), (:tree, 3200ms), (:conch, 1200ms), (:elephant, 3600ms), (:moon, 2200ms),
+    (:cow, 5200ms), (:nectar, 7600ms),
   ])
   tab.click(again)
   expect telling_shown(tab) == "Third telling" and caption(tab)[0] == lead_him
@@ -52,9 +45,10 @@ test "the key plays the second telling, and the third can then be begun" {
 
 test "the key plays the third telling, and then all are told, even after a reload" {
   set_time_limit(10m)
-  tab = play_through(:third, [
-    ("poison", 1800ms), ("elephant", 6s), ("moon", 4s), ("tree", 1800ms), ("cow", 3s),
-    ("conch", 1200ms), ("nectar", 4400ms),
+  tab = open_and_wind(:third)
+  expect_to_raise(tab, [
+    (:poison, 1800ms), (:elephant, 6s), (:moon, 4s), (:tree, 1800ms), (:cow, 3s),
+    (:conch, 1200ms), (:nectar, 4400ms),
   ])
   for _ in 0..2 {
     expect caption(tab)[0] == "The nectar is won, and all three tellings are told."
@@ -108,12 +102,8 @@ test "a later telling that's left before the churning opens at its own start" {
 test "the telling's name and its button cover nothing, and the picture keeps its size" {
   set_time_limit(3m)
   (width, height) = each((1280, 800), (568, 320), (390, 800), (320, 568))
-  tab = open_blank_tab()
-  if width < 1280 { tab.add_touch_screen() }
-  tab.store(:local, "story", json.encode(kept_after(21, telling: :second, is_rising: true)))
-  tab.resize(width, height)
-  tab.visit("/")
-  tab.set_frame_rate(4)
+  kept = kept_after(21, telling: :second, is_rising: true)
+  tab = open_page(width: width, height: height, kept: kept, has_touch_screen: width < 1280)
   picture = tab.bounding_box(css("canvas"))
   expect not tab.is_visible(again)
   wait(8s)
@@ -134,10 +124,7 @@ test "the telling's name and its button cover nothing, and the picture keeps its
 
 test "on a small sideways phone, there's a gap between the telling's name and the beads" {
   set_time_limit(3m)
-  tab = open_blank_tab()
-  if each(true, false) { tab.add_touch_screen() }
-  tab.resize(568, 320)
-  tab.visit("/")
+  tab = open_page(width: 568, height: 320, has_touch_screen: each(true, false))
   (name, bead) =
     (tab.bounding_box(css(".telling")), tab.bounding_box(css(".tally span:first-child")))
   expect bead.y - (name.y + name.height) >= 4.0
