@@ -193,3 +193,9 @@ pub fn expect_to_raise(tab: BrowserTab, treasures: [(Treasure, Duration)]) {
     while caption(tab)[0] == title { wait(1s) }
   }
 }
+
+// Whether he comes to rest well out from the mountain.
+pub fn is_drawn_out(tab: BrowserTab) -> Bool {
+  wait(1200ms)
+  is_serpent_at(tab, -700.0, -93.0)
+}
