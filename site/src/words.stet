@@ -45,7 +45,7 @@ fn churning_caption(story: Story) -> Caption {
   }
 }
 
-fn hint(story: Story) -> Str {
+pub fn hint(story: Story) -> Str {
   (churn, coach) = (story.churn, story.coach)
   about_a_stroke = story.rhythm().period * 5 / 4
 
@@ -67,7 +67,7 @@ fn hint(story: Story) -> Str {
   say(if advice == :steady and is_stuck { coach.advice_if_uneven(about_a_stroke) } else { advice })
 }
 
-table say(advice: Advice) -> Str {
+pub table say(advice: Advice) -> Str {
   :longer     => "Longer strokes. Go all the way from flag to flag."
   :shorter    => "Shorter strokes. Turn at the flags."
   :slower     => "More slowly."
@@ -126,7 +126,7 @@ table title(treasure: Treasure) -> Str {
   :nectar   => "Amrita, the nectar of immortality"
 }
 
-table legend(treasure: Treasure) -> Str {
+pub table legend(treasure: Treasure) -> Str {
   :poison   => "It would burn all the worlds. Shiva calmly drinks it, and holds it in his throat."
   :moon     => "He rises cool and bright, and Shiva wears his crescent."
   :cow      => "She grants every wish, and goes to live among the sages."
