@@ -61,7 +61,7 @@ test "after the poison, the lamp is lit only when five strokes haven't been enou
   expect story.is_lamp_lit()
 }
 
-test "strokes that are in time but snatched are told so" {
+test "strokes that are in time but snatched are told to go more smoothly" {
   var story = story_seeking(first(:nectar))
   for tick in 0..5 * 720 {
     draw(edit story, if tick % 720 < 360 { 600.0 } else { -600.0 })
@@ -99,7 +99,7 @@ test "strokes that are twice too slow for the conch are told so, and its holes d
   expect said[1..] == [say(:quicker)] and story.churn.meetings == 9
 }
 
-test "too slow a stroke for the conch isn't to be kept, even if its holes have met in passing" {
+test "too slow a stroke for the conch is corrected, even if its holes have met in passing" {
   var story = story_at_rest(first(:conch))
   _ = hints(edit story, even_stroke(30, 400), 1)
   said = hints(edit story, stroke_for(first(:conch), :blending(0), time: 220), 12)
@@ -276,7 +276,7 @@ test "a key that does just what the page says is never stuck or led astray" (fir
   for goal in goals { expect_key_is_guided(story_at_rest(goal), goal, first) }
 }
 
-test "nor is a key that's lopsided, at the edges of what's called the rhythm" {
+test "a lopsided key at the edges of what's called the rhythm is never stuck or led astray" {
   set_time_limit(2m)
   goal = each(goals)
   story = story_at_rest(goal)
@@ -471,7 +471,7 @@ test "a hand that keeps the exact rhythm is never called uneven, from any start 
   for goal in goals { expect_never_called_uneven(goal, style, screen, start) }
 }
 
-test "nor is the lamp's hand for the conch, which a slow phone hears stop at each flag" {
+test "the lamp's hand isn't called uneven for the conch, though a slow phone hears it stop" {
   screen = Screen { frames_a_second: 15, is_coarse: true }
   expect_never_called_uneven(first(:conch), :blending(0), screen, each(0..8))
 }

@@ -57,7 +57,7 @@ fn canvas_in(width: Int, height: Int) -> Canvas {
   Canvas { width: width - 2 * border, height: height - border - footer }
 }
 
-test "these tests know the picture's size, on both sides of each breakpoint" with test_tabs {
+test "the canvas is the size that canvas_in says, on both sides of each breakpoint" with test_tabs {
   set_time_limit(3m)
   tab = open_page()
   for width in [320, 479, 480, 568, 759, 760, 1049, 1050] {
@@ -101,7 +101,7 @@ test "in any window the track has room for a thumb, and covers nothing" (size: V
   }
 }
 
-test "that holds for every small window" {
+test "the track has room for a thumb, and covers nothing, in every window up to 1060 by 860" {
   set_time_limit(2m)
   for width in 320..=1060 {
     for height in 320..=860 {

@@ -69,7 +69,7 @@ fn open_with_button() -> BrowserTab {
   tab
 }
 
-test "a second tap where the button was wins no meeting" {
+test "a second tap where Try another first was wins no meeting" {
   set_time_limit(3m)
   tab = open_with_button()
   wait(6s)
@@ -80,7 +80,7 @@ test "a second tap where the button was wins no meeting" {
   expect caption(tab)[0] == seek_conch and beads(tab) == [100, 100, 0, 0, 0, 0, 0]
 }
 
-test "a key that's held through the press wins no meeting" {
+test "a key that's held through a press of Try another first wins no meeting" {
   set_time_limit(3m)
   tab = open_with_button()
   tab.press("tab")

@@ -57,7 +57,7 @@ test "once he's wound, what's drawn out on the left is gone from the right" {
   expect is_serpent_at(tab, -700.0, -93.0) and not is_serpent_at(tab, 600.0, -93.0)
 }
 
-test "his heads are still in the picture at the far flag of the longest stroke" {
+test "Vasuki's heads are still in the picture at the far flag of the longest stroke" {
   set_time_limit(3m)
   tab = open_page(width: 1024, height: 768)
   wind_by_key(tab)
@@ -87,14 +87,14 @@ fn has_sky_over_crown(tab: BrowserTab, pixels: F64) -> Bool {
   }) and tab.color_at(css("canvas"), tip.x, tip.y + 24.0 * fitted.scale).g > 140
 }
 
-test "his crown passes under the cow's cloud and the moon's" {
+test "Vasuki's crown passes under the cow's cloud and the moon's" {
   set_time_limit(3m)
   (width, height) = each((1280, 800), (568, 320), (390, 800))
   tab = open_page(width: width, height: height, kept: kept_after(18))
   for pixels in [0.0, 30.0, 190.0, 240.0] { expect has_sky_over_crown(tab, pixels) }
 }
 
-test "the flags are a stroke apart, and the bead between them is under the pointer" {
+test "the flags are a stroke apart, and the marker between them is under the pointer" {
   set_time_limit(3m)
   tab = open_page()
   wind(tab)
@@ -208,7 +208,7 @@ test "on an upright phone, a treasure flies up to the empty sky and rests there,
   for time in [6200ms, 2s] {
     wait(time)
 
-    // He used to be 27 pixels tall in all. Now that's just from his back to his foot.
+    // From his back to his foot, he's taller than all of him would be at his usual size.
     expect white_in_sky(tab) > 30
   }
 }

@@ -109,7 +109,7 @@ test "putting off the one that took a treasure's place brings back the usual ord
   ])
 }
 
-test "there's no button once the holes have met, though the lamp is lit, nor during a rising" {
+test "nothing can be put off once its holes have met, though the lamp is lit, nor in a rising" {
   set_time_limit(3m)
   tab = open_small(kept: kept_after(7))
   make_wrong_strokes(tab, :cow, 8)
@@ -121,7 +121,7 @@ test "there's no button once the holes have met, though the lamp is lit, nor dur
   }
 }
 
-test "there's none for the poison, the nectar, or the treasure just before the nectar" {
+test "the poison, the nectar and the treasure just before the nectar can't be put off" {
   set_time_limit(3m)
   tab = open_small(kept: kept_after(each(0, 15, 18)))
   for _ in 0..8 { stroke(tab, 30.0, 400ms) }
@@ -168,7 +168,7 @@ test "beginning again starts in the usual order" {
   expect_to_raise(tab, [(:poison, 1800ms), (:moon, 2900ms)])
 }
 
-test "a story that was kept before there were changed orders opens where it was left" {
+test "a story that's kept without an order opens where it was left" {
   set_time_limit(3m)
   tab = open_page()
   tab.store(
@@ -244,7 +244,7 @@ fn expect_button_keeps_clear(tab: BrowserTab, width: Int, height: Int) {
   expect button.y >= 0.0 and button.y + button.height <= F64(height)
 }
 
-test "the button covers nothing, the picture keeps its size, and the keyboard can press it" {
+test "Try another first covers nothing, leaves the picture its size, and works by keyboard" {
   set_time_limit(3m)
   (width, height) = each((1280, 800), (568, 320), (390, 800), (320, 568), (375, 553))
   tab = open_page(
@@ -263,7 +263,7 @@ test "the button covers nothing, the picture keeps its size, and the keyboard ca
   tab.press("enter")
   expect caption(tab)[0] == "Something is rooted deep. Pull long and briskly."
 
-  // The bead goes to the far flag.
+  // The marker goes to the far flag.
   tab.key_down("left")
   wait(1200ms)
   (near, size) = find_track(tab)
@@ -276,7 +276,7 @@ const awkward_windows = [
   (472, 572), (473, 572), (775, 740), (776, 740), (777, 740), (1156, 1086), (1157, 1086),
 ]
 
-test "it keeps clear in a window of any shape, even if the story can't be kept" {
+test "Try another first keeps clear in a window of any shape, even if the story can't be kept" {
   set_time_limit(5m)
   tab = open_page(
     width: 568,

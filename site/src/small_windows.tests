@@ -64,7 +64,7 @@ test "small windows have room for the picture, and for each treasure's longest c
   expect_room_in_small_windows(tab)
 }
 
-test "they have room for the later tellings' clues, and for the end of the last" {
+test "small windows have room for the later tellings' clues, and for the end of the last" {
   set_time_limit(10m)
   tab = open_page(width: 640, height: 360)
   telling = each(Telling.second, Telling.third)

@@ -54,7 +54,7 @@ test "a pointer lets go when the window loses focus, and takes hold again when i
   }
 }
 
-// Whether the bead between the flags comes to rest this far out.
+// Whether the marker between the flags comes to rest this far out.
 fn is_drawn_by(tab: BrowserTab, pixels: F64) -> Bool {
   wait(1200ms)
   color_at(tab, -560.0 - pixels, 126.0) == marker_color

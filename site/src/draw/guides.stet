@@ -21,7 +21,8 @@ const flag: Cutout = [
 // Marks the end of a stroke at the height of his head, where a pointer is likely to be.
 const thread: Cutout = [paint(gold, dots(1.7, List.filled_by(26, i => (0, -60 - 15 * i))))]
 
-const bead: Cutout = [sheet(cream, circle(0.0, 0.0, 10.0)), paint(jade, circle(0.0, 0.0, 7.5))]
+// Slides along the track as he's drawn out.
+const marker: Cutout = [sheet(cream, circle(0.0, 0.0, 10.0)), paint(jade, circle(0.0, 0.0, 7.5))]
 
 const lamp: Cutout = [
   sheet(vermilion, "M0 6C6 18 14 22 12 32Q0 46-12 32C-14 22-6 18 0 6Z"),
@@ -60,7 +61,7 @@ fn draw_stroke(pen: Pen, story: Story) {
   pen.bar(near, far, brass, 7.0)
   for (end, outward) in [(near, 1.0), (far, -1.0)] { pen.put(flag, end, stretch: outward) }
 
-  pen.put(bead, point(-to_pixels(story.churn.tug.turn), 0.0))
+  pen.put(marker, point(-to_pixels(story.churn.tug.turn), 0.0))
   if story.is_lamp_lit() {
     pen.put(lamp, point(-to_pixels(story.rhythm().draw_at(story.coach.ticks)), 2.0), size: 1.3)
   }

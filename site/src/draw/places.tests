@@ -51,7 +51,7 @@ test "Shiva stays in the picture and covers no figure, all the way forward and b
   }
 }
 
-test "he's half as tall again while he drinks, and in his seat before and after" {
+test "Shiva is half as tall again while he drinks, and in his seat before and after" {
   for seconds in [3.8, 5.0, 6.5, 8.0] { expect shivas_spot(shivas_advance(seconds)).size >= 1.5 }
   for seconds in [0.0, 11.0] {
     expect shivas_spot(shivas_advance(seconds)) == spot(752.0, -305.0, 1.0)
@@ -70,7 +70,7 @@ fn resting_bounds(treasure: Treasure, headroom: F64) -> List<Bounds> {
   ].map(part => Bounds { ..part, top: part.top - sway, bottom: part.bottom + sway + 3.0 })
 }
 
-test "his crown and his hoods clear every treasure and cloud, wherever the pointer is" {
+test "Vasuki's crown and hoods clear every treasure and cloud, wherever the pointer is" {
   (twist, pixels) = (each(Twist.all), each(0..=26) * 10)
   resting = in_sky.flat_map(treasure => resting_bounds(treasure, 0.0))
   expect resting.all(part => part.is_on_stage())
@@ -101,9 +101,9 @@ test "in a tall sky of any height, the treasures are above the stage and overlap
   }
 }
 
-test "in a window of 390 by 800, they and their clouds are over twice the size that they were" {
+test "at 390 by 800, the treasures in the sky and their clouds are over twice their usual size" {
   headroom = layout.fit(374.0, 624.0).headroom
-  for i, was in [0.66, 0.74, 0.62, 0.76, 0.74] {
-    expect at_rest(in_sky[i], headroom).size > 2.0 * was and cloud_size(headroom) > 2.0 * 0.72
+  for i, least in [1.32, 1.48, 1.24, 1.52, 1.48] {
+    expect at_rest(in_sky[i], headroom).size > least and cloud_size(headroom) > 1.44
   }
 }

@@ -25,7 +25,9 @@ test "an even speed raises the cow, the elephant and the nectar" {
   expect raises(first(:nectar), List.filled(10, even_stroke(238, 6300)))
 }
 
-test "any steady hand raises each treasure within as many, and not in two" (style: Style) {
+test "any steady hand raises each treasure in six strokes, or the conch seven, but not two" (
+  style: Style,
+) {
   set_time_limit(2m)
   for goal in goals {
     expect raises(goal, List.filled(goal.most_strokes(), stroke_for(goal, style)))

@@ -24,7 +24,7 @@ test "any treasure can be put off after five strokes, unless that would move the
   expect story.can_put_off() == (meetings is 3 | 6 | 9 | 12)
 }
 
-test "the lamp goes out for five strokes, and a second press changes the two back" {
+test "a press puts the lamp out for five strokes, and a second press changes the two back" {
   kept = kept_after(each(3, 6, 9, 12), telling: each(Telling.all), twist: each(Twist.all))
   var story = Story.resumed(kept)
   usual = story.churn.order()
@@ -65,7 +65,7 @@ test "a press wins no meeting, even as the sea passes through the next treasure'
   expect was_ever_lined_up or has_conch_met
 }
 
-test "after a press and a rest, the other treasure's own rhythm raises it as soon as ever" {
+test "after a press and a rest, the other treasure rises within its usual six or seven strokes" {
   (telling, place) = (each(Telling.all), each(1..=4))
   (put_off, other) = (telling.order()[place], telling.order()[place + 1])
   var story = returning(telling, 3 * place)

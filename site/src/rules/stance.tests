@@ -1,6 +1,6 @@
 import ./tug { pixel }
 
-test "however he moves, one heel is dug in and doesn't slide" {
+test "however a puller moves, one heel is dug in and doesn't slide" {
   effort = each(-1.0, 0.0, 1.0)
   for distance in 200..700 {
     (before, after) = (stance(F64(distance), 1.0, effort), stance(F64(distance + 1), 1.0, effort))

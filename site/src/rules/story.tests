@@ -41,7 +41,7 @@ test "he keeps his length, and never jumps, from the first tick until he's wound
   _ = wind_smoothly(_ => :holding_key)
 }
 
-test "nor does he jump for a pointer's circles, either way round and at any size or pace" {
+test "he never jumps for a pointer's circles, either way round and at any size or pace" {
   set_time_limit(2m)
   (twist, radius) = (each(Twist.all), each(60.0, 140.0, 300.0, 900.0, 1600.0))
   ticks = each(120.0, 240.0, 900.0)
@@ -75,7 +75,7 @@ fn wind_by_darts(twist: Twist, darts: [Dart]) {
   })
 }
 
-test "nor does he jump for a pointer that darts about" (twist: Twist, darts: Darts) {
+test "he never jumps for a pointer that darts about" (twist: Twist, darts: Darts) {
   set_time_limit(2m)
   wind_by_darts(twist, darts)
 }

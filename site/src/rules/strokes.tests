@@ -7,7 +7,7 @@ fn is_counted(draws: [Int]) -> Bool {
   strokes.has_second_begun()
 }
 
-test "each way has to be over 20 pixels" {
+test "a second stroke takes over 20 pixels out, back and out again" {
   expect is_counted([21, 0, 21]) and is_counted([200, 179, 200])
   expect not is_counted([20, 0, 200])
   expect not is_counted([200, 180, 260])
@@ -49,7 +49,7 @@ fn is_counted_by_rule(draws: [Int]) -> Bool {
   false
 }
 
-test "the count never runs ahead of the rule, and agrees with it if rests are dead still" (
+test "a second stroke never counts sooner than the rule says, nor later if rests are dead still" (
   path: Path,
 ) {
   draws = path.flat_map(((tens, stay)) => List.filled(stay, 10 * tens))
