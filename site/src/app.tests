@@ -1,9 +1,11 @@
 // The story from its first caption to its last, as the page plays it.
 import test_tabs { TestColor, css, wait }
 import ./gestures {
-  caption, circle, color_at, even_stroke, expect_to_raise, open_page, open_small, stroke,
-  wind_by_key,
+  beads, caption, circle, color_at, even_stroke, expect_to_raise, key_stroke, open_page, open_small,
+  stroke, wind_by_key,
 }
+import ./rules/playing { kept_after }
+import ./rules/progress { start_of }
 
 with test_tabs
 
@@ -46,4 +48,30 @@ test "a pointer that keeps an even speed raises the cow" {
   for _ in 0..5 { even_stroke(tab, 220.0, 4s) }
   expect caption(tab)[0] == "Kamadhenu, the cow of plenty"
   expect tab.name_of(css(".tally")) == "3 of 7 raised"
+}
+
+test "a screen reader is told where Vasuki is, and what has been raised" {
+  set_time_limit(3m)
+  (kept, description) = each(
+    (start_of(:first), "Vasuki swims beside Mount Mandara, in the sea of milk."),
+    (
+      kept_after(7),
+      "Vasuki is wound around Mount Mandara, in the sea of milk. "
+        + "Raised: Halahala, the poison; Chandra, the moon.",
+    ),
+  )
+  expect open_page(kept: kept).name_of(css("canvas")) == description
+}
+
+test "README.md's first steps raise the poison" {
+  set_time_limit(3m)
+  tab = open_small()
+  tab.key_down("left")
+  wait(5s)
+  expect caption(tab)[0] == "His coils close on Mount Mandara."
+  tab.key_up("left")
+  wait(3s)
+  expect caption(tab)[0] == "Something dark lies near. Brisk strokes will stir it."
+  for _ in 0..6 { key_stroke(tab, 2s) }
+  expect caption(tab)[0] == "Halahala, the poison" and beads(tab) == [100, 0, 0, 0, 0, 0, 0]
 }

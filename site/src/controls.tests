@@ -1,6 +1,9 @@
 import test_tabs { css, role, wait }
-import ./gestures { caption, key_stroke, open_page, open_small, raise_by_key, wind_by_key }
+import ./gestures {
+  beads, caption, key_stroke, open_page, open_small, raise_by_key, reload, wind_by_key,
+}
 import ./rules/music { Note }
+import ./rules/playing { kept_after }
 import ./speaker { Speaker }
 
 with test_tabs
@@ -68,4 +71,32 @@ test "notes sound only while the sound is on" with Speaker = FakeSpeaker {} {
   tab.click("Sound")
   key_stroke(tab, 2s)
   expect Speaker.sounding.is_empty()
+}
+
+test "Escape closes Begin again's question and the story, and loses nothing" {
+  set_time_limit(3m)
+  tab = open_page(kept: kept_after(7))
+  for button in ["Begin again", "The story"] {
+    tab.click(button)
+    expect tab.count(css("dialog")) == 1
+    tab.press("escape")
+    expect tab.count(css("dialog")) == 0
+  }
+
+  expect beads(tab) == [100, 100, 33, 0, 0, 0, 0]
+  reload(tab)
+  expect beads(tab) == [100, 100, 33, 0, 0, 0, 0]
+}
+
+test "beginning again lets go of a held key, and leaves the sound on" {
+  set_time_limit(3m)
+  tab = open_page(kept: kept_after(7))
+  tab.click("Sound")
+  tab.key_down("left")
+  tab.press_in("Begin again", "enter")
+  tab.press_in("Return it to the sea", "enter")
+  wait(12s)
+  expect caption(tab)[0] == "Lead Vasuki twice around the mountain."
+  expect beads(tab) == List.filled(7, 0)
+  expect tab.attribute(role(:button, "Sound"), "aria-pressed") == "true"
 }

@@ -112,7 +112,7 @@ pub fn wind(tab: BrowserTab) {
   wait(3200ms)
 }
 
-fn draw_by(tab: BrowserTab, pixels: F64) {
+pub fn draw_by(tab: BrowserTab, pixels: F64) {
   (near, size) = find_track(tab)
   tab.point_at(css("canvas"), near.x - pixels * size, on_canvas(tab, 0.0, -200.0).1)
 }

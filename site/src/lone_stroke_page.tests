@@ -1,7 +1,7 @@
 // A lone stroke wins no meeting, as the page plays it.
 import test_tabs { BrowserTab, css, wait }
 import ./gestures {
-  another, beads, caption, even_stroke, key_stroke, open_page, open_small, reload, stroke,
+  another, beads, caption, draw_by, even_stroke, key_stroke, open_page, open_small, reload, stroke,
 }
 import ./rules/playing { kept_after }
 
@@ -117,4 +117,15 @@ test "lone flicks win the second telling's nectar nothing, and its rhythm then r
   expect beads(tab) == [100, 100, 100, 100, 100, 100, 0]
   for _ in 0..6 { stroke(tab, 250.0, 7600ms) }
   expect beads(tab) == List.filled(7, 100)
+}
+
+test "a flick wins a meeting only soon after a stroke that's more than a tremble" {
+  set_time_limit(3m)
+  (pixels, pause, bead) = each((25.0, 600ms, 33), (17.0, 600ms, 0), (25.0, 2s, 0))
+  tab = open_page(kept: kept_after(9))
+  even_stroke(tab, pixels, 400ms)
+  wait(pause)
+  draw_by(tab, 66.0)
+  wait(3s)
+  expect beads(tab) == [100, 100, 100, bead, 0, 0, 0]
 }

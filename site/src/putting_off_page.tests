@@ -128,6 +128,19 @@ test "the poison, the nectar and the treasure just before the nectar can't be pu
   expect is_lamp_drawn(tab) and not tab.is_visible(another)
 }
 
+test "strokes of 17 pixels bring advice and Try another first, and strokes of 12 don't" {
+  set_time_limit(3m)
+  tab = open_page(kept: kept_after(6))
+  for _ in 0..8 { even_stroke(tab, 12.0, 1200ms) }
+  expect caption(tab)[1] == "Go from flag to flag, and watch the holes."
+  expect not tab.is_visible(another)
+
+  reload(tab)
+  for _ in 0..8 { even_stroke(tab, 17.0, 1200ms) }
+  expect caption(tab)[1] == "Longer strokes. Go all the way from flag to flag."
+  expect tab.is_visible(another) and beads(tab) == [100, 100, 0, 0, 0, 0, 0]
+}
+
 test "a return finds the changed order, and the next telling has its usual one" {
   set_time_limit(10m)
   tab = open_page(kept: kept_after(9, telling: :second))
@@ -299,5 +312,20 @@ test "Try another first keeps clear in a window of any shape, even if the story 
     tab.resize(width, height)
     wait(200ms)
     expect_button_keeps_clear(tab, width, height)
+  }
+}
+
+test "Try another first follows the track as the window is resized" {
+  set_time_limit(3m)
+  tab = open_page(kept: kept_after(12))
+  make_wrong_strokes(tab, :elephant, 8)
+  for (width, height, bottom) in [
+    (375, 553, 216.0), (1280, 800, 692.0), (390, 800, 612.0), (568, 320, 228.0), (800, 740, 436.0),
+    (375, 553, 216.0),
+  ] {
+    tab.resize(width, height)
+    wait(400ms)
+    button = tab.bounding_box(another)
+    expect (button.y + button.height - bottom).abs() <= 1.0
   }
 }

@@ -1,7 +1,8 @@
 // The three tellings, as the page plays them.
 import test_tabs { BrowserTab, TestColor, css, wait }
 import ./gestures {
-  again, caption, circle, color_at, expect_to_raise, in_window, open_page, reload, wind_by_key,
+  again, another, caption, circle, color_at, expect_to_raise, flag_color, in_window, is_serpent_at,
+  key_stroke, open_page, reload, wind_by_key,
 }
 import ./rules/plane { point }
 import ./rules/playing { kept_after }
@@ -128,4 +129,31 @@ test "on a small sideways phone, there's a gap between the telling's name and th
   (name, bead) =
     (tab.bounding_box(css(".telling")), tab.bounding_box(css(".tally span:first-child")))
   expect bead.y - (name.y + name.height) >= 4.0
+}
+
+test "a key that's held through Tell it again winds him, and the sound stays on" {
+  set_time_limit(3m)
+  tab = open_page(kept: kept_after(21))
+  tab.click("Sound")
+  tab.key_down("left")
+  tab.press_in(again, "enter")
+  wait(9s)
+  expect telling_shown(tab) == "Second telling"
+  expect caption(tab)[0] == "Something dark lies near. Brisk strokes will stir it."
+  expect tab.attribute("Sound", "aria-pressed") == "true"
+}
+
+test "after the last telling he can still be drawn, but nothing is sought" {
+  set_time_limit(3m)
+  tab = open_page(kept: kept_after(21, telling: :third))
+  tab.key_down("left")
+  wait(1200ms)
+  expect is_serpent_at(tab, -620.0, -93.0)
+  tab.key_up("left")
+  wait(1200ms)
+  expect not is_serpent_at(tab, -620.0, -93.0)
+
+  for _ in 0..8 { key_stroke(tab, 4s) }
+  expect color_at(tab, -550.0, 92.0) != flag_color and not tab.is_visible(another)
+  expect caption(tab)[0] == "The nectar is won, and all three tellings are told."
 }
