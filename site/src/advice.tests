@@ -404,7 +404,7 @@ test "any key that's held or released for two thirds of a stroke is told so at o
     (held, released) = stroke.halves(goal)
     hands = key_press(held, released)
 
-    // The key covers three strokes' lengths in a stroke's time, and up to 14 pixels is a tremor.
+    // The key covers three strokes' lengths in a stroke's time, and up to 14 pixels is no turn.
     if 3 * goal.treasure.pixels * min(held, released) > 14 * goal.rhythm().period {
       expect_first_advice(goal, hands, even_key)
     } else {

@@ -3,7 +3,7 @@
 import ./order { Swaps, can_swap_at, last_swap, no_swaps, order_of, swapped_at }
 import ./rhythm { Manner, Rhythm }
 import ./sea { Sea }
-import ./strokes { Strokes }
+import ./warm_up { WarmUp }
 import ./telling { Telling }
 import ./treasure { Treasure }
 import ./tug { Tug, pixel, ticks_per_second }
@@ -36,7 +36,7 @@ pub type Churn {
   pub readonly swaps: Swaps,
   pub readonly tug: Tug,
   pub readonly sea: Sea,
-  pub readonly strokes: Strokes,
+  pub readonly warm_up: WarmUp,
   // The cut of the treasure that's sought.
   pub readonly cut: Cut,
   pub readonly meetings: Int,
@@ -58,7 +58,7 @@ pub fn Churn.new(telling: Telling) -> Churn {
     swaps: no_swaps,
     tug: Tug(),
     sea: Sea.still(),
-    strokes: Strokes(0),
+    warm_up: WarmUp(0),
     cut: cut_for(telling, :poison),
     meetings: 0,
     ticks_since_meeting: 0,
@@ -75,7 +75,7 @@ pub fn Churn.resumed(telling: Telling, swaps: Swaps, meetings: Int, is_rising: B
     swaps,
     tug: Tug(),
     sea: Sea.still(),
-    strokes: Strokes(0),
+    warm_up: WarmUp(0),
     cut: cut_for(telling, treasure_after(telling, swaps, meetings) else Treasure.nectar),
     meetings,
     ticks_since_meeting: if is_rising { 0 } else { long_ago },
@@ -145,7 +145,7 @@ pub fn Churn.is_lined_up(self) -> Bool { @cut.distance_from(@sea) <= tolerance }
 // lone stroke carries the holes past their places.
 fn Churn.awaits_meeting(self) -> Bool {
   :seeking(treasure) = @phase() else return false
-  @strokes.has_second_begun()
+  @warm_up.is_done()
     and min(@ticks_since_meeting, @ticks_since_swap) >= @telling.rhythm(treasure).period / 2
 }
 
@@ -174,9 +174,9 @@ pub fn Churn.after_tick(self, wanted: Int) -> Churn {
       and @ticks_since_swap + 1 >= @telling.rhythm(treasure).period / 2
   }
 
-  // Holes count only from the second stroke on.
-  claim result.strokes == @strokes.after_tick(result.tug.turn, @rhythm().period)
-  claim if result.meetings > @meetings { result.strokes.has_second_begun() }
+  // Holes count only once the warm-up is done.
+  claim result.warm_up == @warm_up.after_tick(result.tug.turn, @rhythm().period)
+  claim if result.meetings > @meetings { result.warm_up.is_done() }
 
   // No stroke cuts a rising short, so Shiva always has time to drink the poison.
   claim if result.meetings > @meetings and @phase() is :rising(treasure) {
@@ -185,7 +185,7 @@ pub fn Churn.after_tick(self, wanted: Int) -> Churn {
 
   // At any other time, holes that have lined up are counted.
   claim if @phase() is :seeking(treasure)
-      and result.strokes.has_second_begun()
+      and result.warm_up.is_done()
       and @ticks_since_meeting >= @telling.rhythm(treasure).period / 2
       and @ticks_since_swap >= @telling.rhythm(treasure).period / 2 {
     (result.meetings > @meetings) == (@cut.distance_from(result.sea) <= tolerance)
@@ -196,7 +196,7 @@ pub fn Churn.after_tick(self, wanted: Int) -> Churn {
     ..copy self,
     tug: pulled,
     sea: @sea.stirred(pulled.turn - @tug.turn),
-    strokes: @strokes.after_tick(pulled.turn, @rhythm().period),
+    warm_up: @warm_up.after_tick(pulled.turn, @rhythm().period),
     ticks_since_meeting: @ticks_since_meeting + 1,
     ticks_since_swap: @ticks_since_swap + 1,
   }
@@ -229,7 +229,7 @@ pub fn Churn.after_swap(self) -> Churn {
   place = @meetings / meetings_to_raise
   swaps = swapped_at(@swaps, place)
   cut = cut_for(@telling, order_of(@telling, swaps)[place])
-  Churn { ..copy self, swaps, cut, strokes: Strokes(@tug.turn), ticks_since_swap: 0 }
+  Churn { ..copy self, swaps, cut, warm_up: WarmUp(@tug.turn), ticks_since_swap: 0 }
 }
 
 // A treasure is cut out of the rings as they lie at the far end of a stroke, once they have settled

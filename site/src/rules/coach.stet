@@ -2,8 +2,9 @@
 import ./rhythm { Rhythm }
 import ./tug { longest_draw, longest_frame, pixel, ticks_per_second }
 
-// A hand has only turned round once it has come back this far. Anything less is a tremor.
-const tremor = 14 * pixel
+// A hand has only turned round once it has come back this far. That's less than the warm-up's
+// tremble on purpose, so that strokes which are too small to win anything still get help.
+const least_turn = 14 * pixel
 
 // A hand that stays this near to one spot is keeping still.
 const drift = 2 * pixel
@@ -28,7 +29,8 @@ pub type Advice = longer | shorter | slower | quicker | smoother | evener | even
 
 pub type Coach {
   pub readonly advice: Advice? = none,
-  pub readonly strokes: Int = 0,
+  // How many strokes the player has tried for this treasure. Enough of them light the lamp.
+  pub readonly tries: Int = 0,
   pub readonly ticks: Int = 0,
   advised_at: Int = 0,
   last_turned_at: Int? = none,
@@ -78,7 +80,7 @@ pub fn Coach.watch(edit self, draw: Int, hand: Int, rhythm: Rhythm, is_by_key: B
     @furthest = max(@furthest, draw)
     @hand_furthest = max(@hand_furthest, hand)
     if hand == @hand_furthest { @left_furthest_at = @ticks }
-    if draw < @furthest - tremor { @end_stroke(draw, rhythm) }
+    if draw < @furthest - least_turn { @end_stroke(draw, rhythm) }
   } else {
     @nearest = min(@nearest, draw)
     @furthest = draw
@@ -86,7 +88,7 @@ pub fn Coach.watch(edit self, draw: Int, hand: Int, rhythm: Rhythm, is_by_key: B
     if hand == @hand_nearest { @left_nearest_at = @ticks }
     @hand_furthest = hand
     @left_furthest_at = @ticks
-    @is_drawing = draw > @nearest + tremor
+    @is_drawing = draw > @nearest + least_turn
   }
 }
 
@@ -113,7 +115,7 @@ fn Coach.end_stroke(edit self, draw: Int, rhythm: Rhythm) {
     @advice = advice
   }
 
-  @strokes += 1
+  @tries += 1
   @last_turned_at = @ticks
   @is_drawing = false
   @nearest = draw

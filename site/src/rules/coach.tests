@@ -19,8 +19,8 @@ expect coach_after(rhythm(250, 3000)).advice == some(Advice.shorter)
 expect coach_after(rhythm(170, 1500)).advice == some(Advice.slower)
 expect coach_after(rhythm(200, 4000)).advice == some(Advice.quicker)
 
-test "a trembling hand makes no extra strokes" {
-  expect coach_after(needed, shake: 10 * pixel).strokes == 3
+test "a hand that shakes by 10 pixels makes no extra tries" {
+  expect coach_after(needed, shake: 10 * pixel).tries == 3
 }
 
 test "advice is dropped after a rest" {

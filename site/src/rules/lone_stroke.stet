@@ -3,7 +3,7 @@
 import ./hand { Hand }
 import ./progress { Progress }
 import ./story { Story }
-import ./strokes { Draw, Strokes }
+import ./warm_up { Draw, WarmUp }
 import ./tug { pixel }
 
 // README.md's limit for a move that's only a tremble.
@@ -43,9 +43,9 @@ pub fn after_rest(start: Story, spot: Int, rest: [Hand], stroke: LoneStroke) -> 
   for ticks, hand in rest {
     invariant story.act == :churning and story.churn.meetings == start.churn.meetings
     invariant story.churn.telling == start.churn.telling and story.churn.swaps == start.churn.swaps
-    invariant is_resting(story.churn.strokes, spot, ticks, start.rhythm().period)
+    invariant is_resting(story.churn.warm_up, spot, ticks, start.rhythm().period)
 
-    spec before = story.churn.strokes
+    spec before = story.churn.warm_up
     story.tick(hand)
     if not (spot <= story.churn.tug.turn <= spot + tremble) { return none }
     if story.churn.meetings != start.churn.meetings { return none }
@@ -55,25 +55,25 @@ pub fn after_rest(start: Story, spot: Int, rest: [Hand], stroke: LoneStroke) -> 
   after_stroke(story, stroke, spot)
 }
 
-// Either the count has started afresh, or every tick of the rest so far has been seen as still.
-spec fn is_resting(strokes: Strokes, spot: Int, ticks: Int, period: Int) -> Bool {
-  size = strokes.stillness.size
-  (strokes.stage is :undrawn(nearest) and nearest >= spot)
+// Either the warm-up has started afresh, or every tick of the rest so far has been seen as still.
+spec fn is_resting(warm_up: WarmUp, spot: Int, ticks: Int, period: Int) -> Bool {
+  size = warm_up.stillness.size
+  (warm_up.stage is :undrawn(nearest) and nearest >= spot)
     or (ticks < period
       and ticks <= size
-      and every i in size - ticks..size { spot <= strokes.stillness[i] <= spot + tremble })
+      and every i in size - ticks..size { spot <= warm_up.stillness[i] <= spot + tremble })
 }
 
-proof fn rests_on(strokes: Strokes, spot: Int, ticks: Int, period: Int, draw: Draw) {
-  require ticks >= 0 and is_resting(strokes, spot, ticks, period) and spot <= draw <= spot + tremble
+proof fn rests_on(warm_up: WarmUp, spot: Int, ticks: Int, period: Int, draw: Draw) {
+  require ticks >= 0 and is_resting(warm_up, spot, ticks, period) and spot <= draw <= spot + tremble
   require 2 <= period <= 2000
 
-  claim is_resting(strokes.after_tick(draw, period), spot, ticks + 1, period)
+  claim is_resting(warm_up.after_tick(draw, period), spot, ticks + 1, period)
 }
 
 fn after_stroke(take story: Story, stroke: LoneStroke, from: Int) -> Story {
   proved require story.act == :churning
-  proved require story.churn.strokes.stage is :undrawn(nearest) and nearest >= from
+  proved require story.churn.warm_up.stage is :undrawn(nearest) and nearest >= from
 
   claim result.churn.meetings == old story.churn.meetings
 
@@ -85,16 +85,16 @@ fn after_stroke(take story: Story, stroke: LoneStroke, from: Int) -> Story {
 }
 
 fn come_back(edit story: Story, hands: [Hand], from: Int) {
-  proved require story.act == :churning and story.churn.strokes.stage is :undrawn(_) | :drawn(_)
+  proved require story.act == :churning and story.churn.warm_up.stage is :undrawn(_) | :drawn(_)
 
-  spec is_first = old story.churn.strokes.stage is :undrawn(start) and start >= from
+  spec is_first = old story.churn.warm_up.stage is :undrawn(start) and start >= from
   claim story.act == :churning and story.churn.meetings == old story.churn.meetings
-  claim if is_first { story.churn.strokes.stage is :undrawn(_) }
+  claim if is_first { story.churn.warm_up.stage is :undrawn(_) }
 
   var nearest = from
   for hand in hands {
     invariant story.act == :churning and story.churn.meetings == old story.churn.meetings
-    invariant match story.churn.strokes.stage {
+    invariant match story.churn.warm_up.stage {
       :undrawn(turned_at) => not is_first or turned_at >= nearest
       :drawn(_) => not is_first
       :back(turned_at) => not is_first and turned_at >= nearest
@@ -108,16 +108,16 @@ fn come_back(edit story: Story, hands: [Hand], from: Int) {
 }
 
 fn draw_out(edit story: Story, hands: [Hand]) {
-  proved require story.act == :churning and story.churn.strokes.stage is :undrawn(_)
+  proved require story.act == :churning and story.churn.warm_up.stage is :undrawn(_)
 
   claim story.act == :churning and story.churn.meetings == old story.churn.meetings
-  claim story.churn.strokes.stage is :undrawn(_) | :drawn(_)
+  claim story.churn.warm_up.stage is :undrawn(_) | :drawn(_)
 
   var furthest = story.churn.tug.turn
   for hand in hands {
     invariant story.act == :churning and story.churn.meetings == old story.churn.meetings
-    invariant story.churn.strokes.stage is :undrawn(_)
-      or (story.churn.strokes.stage is :drawn(turned_at) and turned_at <= furthest)
+    invariant story.churn.warm_up.stage is :undrawn(_)
+      or (story.churn.warm_up.stage is :drawn(turned_at) and turned_at <= furthest)
 
     if next_draw(story, hand) < furthest - tremble { return }
     story.tick(hand)

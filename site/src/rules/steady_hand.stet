@@ -11,7 +11,7 @@ import ./hand { Hand }
 import ./order { Swaps }
 import ./plane { Point }
 import ./rhythm { Manner }
-import ./second_stroke { is_on_course, stays_on_course }
+import ./steady_warm_up { is_on_course, stays_on_course }
 import ./sea { Sea, ring_count, widest_turn }
 import ./story { Story }
 import ./telling { Telling }
@@ -128,7 +128,7 @@ fn keep_rhythm(edit game: Game, treasure: Treasure, manner: Manner) {
     invariant game.story.churn.cut == cut_for(telling, treasure)
     invariant game.story.churn.tug == rehearsed(rhythm, manner, tick).0
     invariant are_close(game.story.churn.sea, rehearsed(rhythm, manner, tick).1, slack_after(tick))
-    invariant is_on_course(game.story.churn.strokes, rhythm, tick)
+    invariant is_on_course(game.story.churn.warm_up, rhythm, tick)
     invariant tick < settling_ticks or not game.story.churn.is_lined_up()
 
     spec before = game.story.churn
@@ -138,7 +138,7 @@ fn keep_rhythm(edit game: Game, treasure: Treasure, manner: Manner) {
 
     // The pointer has drawn him just as the rehearsal did.
     prove game.story.churn.tug == before.tug.pulled(wanted)
-    proof stays_on_course(before.strokes, telling, treasure, manner, tick)
+    proof stays_on_course(before.warm_up, telling, treasure, manner, tick)
     proof seas_draw_together(
       before.sea,
       rehearsed(rhythm, manner, tick).1,

@@ -19,7 +19,7 @@ const tightening_ticks = 3 * ticks_per_second
 // The most that a joint moves in a tick while the coils tighten, in pixels.
 const fastest_tightening = 36.0
 
-const unaided_strokes = 5
+const unaided_tries = 5
 
 pub type Act = leading | tightening(ticks: Int, pose: Serpent) | churning
 
@@ -57,9 +57,9 @@ pub fn Story.resumed(kept: Progress) -> Story {
   claim result.act == (if kept.twist is none { Act.leading } else { Act.churning })
   claim result.churn.tug == Tug() and result.churn.sea == Sea.still()
 
-  // A rising that was cut short plays from its start, and the strokes and the advice start afresh.
+  // A rising that was cut short plays from its start, and the tries and the advice start afresh.
   claim if kept.is_rising { result.churn.ticks_since_meeting == 0 }
-  claim result.coach.strokes == 0 and result.coach.advice is none
+  claim result.coach.tries == 0 and result.coach.advice is none
 
   twist = kept.twist else return Story(kept.telling)
   Story {
@@ -168,7 +168,7 @@ pub fn Story.rhythm(self) -> Rhythm { @churn.rhythm() }
 
 // A lamp shows the pace of the first treasure, and of any other that's proving hard to find.
 pub fn Story.is_lamp_lit(self) -> Bool {
-  @churn.raised().is_empty() or @coach.strokes >= unaided_strokes
+  @churn.raised().is_empty() or @coach.tries >= unaided_tries
 }
 
 pub fn Story.can_put_off(self) -> Bool {
@@ -201,11 +201,11 @@ pub fn Story.put_off(edit self) {
   claim @churn.meetings == old @churn.meetings and @churn.raised() == old @churn.raised()
   claim @progress() == Progress { ..old @progress(), swaps: @churn.swaps }
 
-  // Vasuki and the sea go on as they were, and the strokes and the advice start afresh.
+  // Vasuki and the sea go on as they were, and the tries and the advice start afresh.
   claim @churn.tug == old @churn.tug and @churn.sea == old @churn.sea
   claim identical(@winding, old @winding) and identical(@rear, old @rear)
   claim if old @can_put_off() {
-    @coach.strokes == 0 and @coach.advice is none and not @is_lamp_lit()
+    @coach.tries == 0 and @coach.advice is none and not @is_lamp_lit()
   }
 
   // The wait that keeps the sea from winning a meeting by chance begins now.

@@ -1,13 +1,13 @@
 const period = 12
 
-// Whether the second stroke has begun, after a tick at each of these draws in pixels.
+// Whether holes count, after a tick at each of these draws in pixels.
 fn is_counted(draws: [Int]) -> Bool {
-  var strokes = Strokes(0)
-  for draw in draws { strokes = strokes.after_tick(draw * pixel, period) }
-  strokes.has_second_begun()
+  var warm_up = WarmUp(0)
+  for draw in draws { warm_up = warm_up.after_tick(draw * pixel, period) }
+  warm_up.is_done()
 }
 
-test "a second stroke takes over 20 pixels out, back and out again" {
+test "the warm-up takes over 20 pixels out, back and out again" {
   expect is_counted([21, 0, 21]) and is_counted([200, 179, 200])
   expect not is_counted([20, 0, 200])
   expect not is_counted([200, 180, 260])
@@ -49,7 +49,7 @@ fn is_counted_by_rule(draws: [Int]) -> Bool {
   false
 }
 
-test "a second stroke never counts sooner than the rule says, nor later if rests are dead still" (
+test "the warm-up is never done sooner than the rule says, nor later if rests are dead still" (
   path: Path,
 ) {
   draws = path.flat_map(((tens, stay)) => List.filled(stay, 10 * tens))

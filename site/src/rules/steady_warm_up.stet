@@ -1,11 +1,11 @@
-// The part of steady_hand.stet's proof which shows that a steady hand is never taken for a lone
-// stroke, whatever it did before. The page never runs this file.
+// The part of steady_hand.stet's proof which shows that a steady hand always gets through the
+// warm-up, whatever it did before. The page never runs this file.
 //
 // He reaches a flag at each half stroke. So he never keeps still for a whole one, and each flag
-// takes the count a stage further.
+// takes the warm-up a stage further.
 import ./churn { rehearsed }
 import ./rhythm { Manner, Rhythm }
-import ./strokes { Draw, Strokes }
+import ./warm_up { Draw, WarmUp }
 import ./telling { Telling }
 import ./treasure { Treasure }
 import ./tug { fastest_haul, longest_draw, pixel }
@@ -19,22 +19,22 @@ spec fn is_at_flag(draw: Int, halves: Int) -> Bool {
   if halves % 2 == 0 { draw <= near } else { draw >= far }
 }
 
-// What's known of the count after so many ticks of a rhythm.
-pub spec fn is_on_course(strokes: Strokes, rhythm: Rhythm, ticks: Int) -> Bool {
-  claim if result and ticks >= 5 * (rhythm.period / 2) { strokes.has_second_begun() }
+// What's known of the warm-up after so many ticks of a rhythm.
+pub spec fn is_on_course(warm_up: WarmUp, rhythm: Rhythm, ticks: Int) -> Bool {
+  claim if result and ticks >= 5 * (rhythm.period / 2) { warm_up.is_done() }
 
   half = rhythm.period / 2
-  has_got_to(strokes, half, ticks / half, ticks % half)
+  has_got_to(warm_up, half, ticks / half, ticks % half)
 }
 
 // It's `since` ticks after the flag that ended so many half strokes.
-spec fn has_got_to(strokes: Strokes, half: Int, halves: Int, since: Int) -> Bool {
-  size = strokes.stillness.size
+spec fn has_got_to(warm_up: WarmUp, half: Int, halves: Int, since: Int) -> Bool {
+  size = warm_up.stillness.size
 
   // The stillness may reach back to the last flag, but never to the one before.
-  (halves < 1 or not (0 <= since < size) or is_at_flag(strokes.stillness[size - 1 - since], halves))
+  (halves < 1 or not (0 <= since < size) or is_at_flag(warm_up.stillness[size - 1 - since], halves))
     and (halves < 2 or size <= half + since)
-    and match strokes.stage {
+    and match warm_up.stage {
       :undrawn(nearest) => halves < 2 or (halves == 2 and nearest <= near)
       :drawn(furthest) => halves < 3 or (halves == 3 and furthest >= far)
       :back(nearest) => halves < 4 or (halves == 4 and nearest <= near)
@@ -43,7 +43,7 @@ spec fn has_got_to(strokes: Strokes, half: Int, halves: Int, since: Int) -> Bool
 }
 
 pub proof fn stays_on_course(
-  strokes: Strokes,
+  warm_up: WarmUp,
   telling: Telling,
   treasure: Treasure,
   manner: Manner,
@@ -52,9 +52,9 @@ pub proof fn stays_on_course(
   spec rhythm = telling.rhythm(treasure)
   spec draw = rehearsed(rhythm, manner, ticks + 1).0.turn
 
-  require 0 <= ticks < 10_000 and is_on_course(strokes, rhythm, ticks)
+  require 0 <= ticks < 10_000 and is_on_course(warm_up, rhythm, ticks)
 
-  claim is_on_course(strokes.after_tick(draw, rhythm.period), rhythm, ticks + 1)
+  claim is_on_course(warm_up.after_tick(draw, rhythm.period), rhythm, ticks + 1)
 
   every_rhythm_is_followed()
   prove Telling.all[Int(telling)] == telling
@@ -65,7 +65,7 @@ pub proof fn stays_on_course(
   half = rhythm.period / 2
   if ticks % half == half - 1 {
     place_in_stroke(ticks, half)
-    reaches_flag(strokes, rhythm.period, ticks / half, draw)
+    reaches_flag(warm_up, rhythm.period, ticks / half, draw)
   } else {
     // He's still between the same two flags.
     prove (ticks + 1) % half == ticks % half + 1 and (ticks + 1) / half == ticks / half
@@ -78,16 +78,16 @@ proof fn place_in_stroke(ticks: Int, half: Int) {
   claim ticks % (2 * half) == ticks % half + (if ticks / half % 2 == 0 { 0 } else { half })
 }
 
-proof fn reaches_flag(strokes: Strokes, period: Int, halves: Int, draw: Draw) {
+proof fn reaches_flag(warm_up: WarmUp, period: Int, halves: Int, draw: Draw) {
   require 2 <= period <= 2000 and halves >= 0 and is_at_flag(draw, halves + 1)
-  require has_got_to(strokes, period / 2, halves, period / 2 - 1)
+  require has_got_to(warm_up, period / 2, halves, period / 2 - 1)
 
-  claim has_got_to(strokes.after_tick(draw, period), period / 2, halves + 1, 0)
+  claim has_got_to(warm_up.after_tick(draw, period), period / 2, halves + 1, 0)
 
   // The last flag is more than a tremble away, so the stillness is cut short.
-  size = strokes.stillness.size
+  size = warm_up.stillness.size
   prove if halves >= 1 and size >= period / 2 {
-    (draw - strokes.stillness[size - period / 2]).abs() >= far - near
+    (draw - warm_up.stillness[size - period / 2]).abs() >= far - near
   }
 }
 

@@ -1,4 +1,8 @@
-// Tells churning from a lone stroke, by how Vasuki has moved since he last kept still.
+// The warm-up, which tells churning from a lone stroke. Holes count only once it's done: Vasuki has
+// been drawn out, has come back, and is drawn out again, with no rest on the way.
+//
+// The coach follows his strokes too, but only for the advice and the lamp. The two differ on
+// purpose. The coach heeds smaller moves, and its count of tries outlasts a rest.
 import ./tug { longest_draw, pixel }
 
 // A move of up to this much is neither a way out nor a way back, and is keeping still. On the
@@ -10,23 +14,23 @@ pub type Draw = Int where 0 <= it <= longest_draw
 // How far he has got toward a second stroke, and the place that he'd turn round from.
 pub type Stage = undrawn(nearest: Draw) | drawn(furthest: Draw) | back(nearest: Draw) | drawn_again
 
-pub type Strokes {
+pub type WarmUp {
   pub readonly stage: Stage,
   // How far out he was in each of the latest ticks, for as long as those are within a tremble.
   pub readonly stillness: List<Draw>,
 }
 
-pub fn Strokes.new(draw: Draw) -> Strokes { Strokes { stage: :undrawn(draw), stillness: [] } }
+pub fn WarmUp.new(draw: Draw) -> WarmUp { WarmUp { stage: :undrawn(draw), stillness: [] } }
 
-pub fn Strokes.has_second_begun(self) -> Bool { @stage == :drawn_again }
+pub fn WarmUp.is_done(self) -> Bool { @stage == :drawn_again }
 
-// The strokes after a tick that leaves him `draw` out. They start afresh once he has kept still for
+// The warm-up after a tick that leaves him `draw` out. It starts afresh once he has kept still for
 // `period` ticks.
-pub fn Strokes.after_tick(self, draw: Draw, period: Int) -> Strokes {
+pub fn WarmUp.after_tick(self, draw: Draw, period: Int) -> WarmUp {
   moved_at = @stillness.find_last_where(earlier => (draw - earlier).abs() > tremble) else -1
   stillness = @stillness[moved_at + 1..] + [draw]
-  if stillness.size >= period { return Strokes(draw) }
-  Strokes { stage: @stage.after(draw), stillness }
+  if stillness.size >= period { return WarmUp(draw) }
+  WarmUp { stage: @stage.after(draw), stillness }
 }
 
 fn Stage.after(self, draw: Draw) -> Stage {
