@@ -2,7 +2,6 @@ import random
 import ./playing {
   Goal, Style, after_strokes, even_stroke, first, goals, raises, seeking, stroke_for, styles,
 }
-import ./rhythm { Rhythm }
 
 fn scaled(rhythm: Rhythm, length: Int = 100, period: Int = 100) -> Rhythm {
   Rhythm { length: rhythm.length * length / 100, period: rhythm.period * period / 100 }

@@ -1,5 +1,6 @@
 // Where the holes are drawn.
-import ./churn { Churn, cut_for, tolerance }
+import ./churn { Churn }
+import ./cut { cut_for, tolerance }
 import ./sea { Sea, ring_count }
 import ./telling { Telling }
 import ./treasure { Treasure }

@@ -3,8 +3,8 @@
 import ./hand { Hand }
 import ./progress { Progress }
 import ./story { Story }
-import ./warm_up { Draw, WarmUp }
 import ./tug { pixel }
+import ./warm_up { Draw, WarmUp }
 
 // README.md's limit for a move that's only a tremble.
 const tremble = 20 * pixel

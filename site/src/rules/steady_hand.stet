@@ -4,15 +4,14 @@
 //
 // Two seas that get the same strokes draw together. One of them is the player's, and the other is
 // the one that the treasure was cut from, so the player's holes have to line up.
-import ./churn {
-  all_meetings, cut_for, rehearsed, settling_ticks, ticks_to_cut, tolerance, treasure_after,
-}
+import ./churn { all_meetings, treasure_after }
+import ./cut { cut_for, rehearsed, settling_ticks, ticks_to_cut, tolerance }
 import ./hand { Hand }
 import ./order { Swaps }
 import ./plane { Point }
 import ./rhythm { Manner }
-import ./steady_warm_up { is_on_course, stays_on_course }
 import ./sea { Sea, ring_count, widest_turn }
+import ./steady_warm_up { is_on_course, stays_on_course }
 import ./story { Story }
 import ./telling { Telling }
 import ./treasure { Treasure }

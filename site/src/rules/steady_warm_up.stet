@@ -3,12 +3,12 @@
 //
 // He reaches a flag at each half stroke. So he never keeps still for a whole one, and each flag
 // takes the warm-up a stage further.
-import ./churn { rehearsed }
+import ./cut { rehearsed }
 import ./rhythm { Manner, Rhythm }
-import ./warm_up { Draw, WarmUp }
 import ./telling { Telling }
 import ./treasure { Treasure }
 import ./tug { fastest_haul, longest_draw, pixel }
+import ./warm_up { Draw, WarmUp }
 
 // Every rhythm takes him at least this near, and this far.
 const near = 10 * pixel
