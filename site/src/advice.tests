@@ -18,7 +18,7 @@ fn draw(edit story: Story, pixels: F64) { story.tick(pointer_at(pixels)) }
 fn story_seeking(goal: Goal) -> Story {
   var story = returning(goal.telling, max(goal.meetings_before() - meetings_to_raise, 0)), tick = 0
   while story.sought() != goal.treasure {
-    draw(edit story, to_pixels(story.rhythm().draw_at(tick)))
+    draw(edit story, to_pixels(story.churn.rhythm().draw_at(tick)))
     tick += 1
   }
 
@@ -215,7 +215,7 @@ test "a lopsided hand that never rests isn't told to stop resting" {
 
 // Holds the key and lets it go, for these percentages of the time that a stroke should take.
 fn key_strokes(edit story: Story, held: Int, released: Int, strokes: Int) {
-  period = story.rhythm().period
+  period = story.churn.rhythm().period
   for _ in 0..strokes {
     for _ in 0..period * held / 100 { story.tick(:holding_key) }
     for _ in 0..period * released / 100 { story.tick(:released_key) }

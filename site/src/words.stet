@@ -47,7 +47,7 @@ fn churning_caption(story: Story) -> Caption {
 
 pub fn hint(story: Story) -> Str {
   (churn, coach) = (story.churn, story.coach)
-  about_a_stroke = story.rhythm().period * 5 / 4
+  about_a_stroke = story.churn.rhythm().period * 5 / 4
 
   // A wrong stroke can make the holes meet in passing, so a meeting says nothing about the rhythm.
   to_go = meetings_to_raise - churn.meetings % meetings_to_raise

@@ -51,18 +51,19 @@ pub fn draw_track(pen: Pen, story: Story, track: Track) {
 
 // They don't grow with the track, or they'd cross the treasures in the sky.
 fn draw_threads(pen: Pen, story: Story, track: Track) {
-  for draw in [0.0, F64(story.rhythm().length)] {
+  for draw in [0.0, F64(story.churn.rhythm().length)] {
     pen.put(thread, point(track.rest.x - draw * track.size, track_below_head.rest.y))
   }
 }
 
 fn draw_stroke(pen: Pen, story: Story) {
-  (near, far) = (point(0.0, 0.0), point(-F64(story.rhythm().length), 0.0))
+  rhythm = story.churn.rhythm()
+  (near, far) = (point(0.0, 0.0), point(-F64(rhythm.length), 0.0))
   pen.bar(near, far, brass, 7.0)
   for (end, outward) in [(near, 1.0), (far, -1.0)] { pen.put(flag, end, stretch: outward) }
 
   pen.put(marker, point(-to_pixels(story.churn.tug.turn), 0.0))
   if story.is_lamp_lit() {
-    pen.put(lamp, point(-to_pixels(story.rhythm().draw_at(story.coach.ticks)), 2.0), size: 1.3)
+    pen.put(lamp, point(-to_pixels(rhythm.draw_at(story.coach.ticks)), 2.0), size: 1.3)
   }
 }

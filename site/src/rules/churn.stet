@@ -39,17 +39,8 @@ pub type Churn {
 pub fn Churn.new(telling: Telling) -> Churn {
   claim result.telling == telling and result.swaps == no_swaps and result.meetings == 0
 
-  Churn {
-    telling,
-    swaps: no_swaps,
-    tug: Tug(),
-    sea: Sea.still(),
-    warm_up: WarmUp(0),
-    cut: cut_for(telling, :poison),
-    meetings: 0,
-    ticks_since_meeting: 0,
-    ticks_since_swap: long_ago,
-  }
+  // Unlike a return, a new churning makes the holes wait for half a stroke, as a meeting does.
+  Churn { ..Churn.resumed(telling, no_swaps, 0, false), ticks_since_meeting: 0 }
 }
 
 // The churning as it's found on a return: he's at rest, and the sea is still.

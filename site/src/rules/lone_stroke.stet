@@ -38,18 +38,18 @@ pub fn after_rest(start: Story, spot: Int, rest: [Hand], stroke: LoneStroke) -> 
 
   claim if result is some(story) { story.churn.meetings == start.churn.meetings }
 
-  if rest.size < start.rhythm().period { return none }
+  if rest.size < start.churn.rhythm().period { return none }
   var story = copy start
   for ticks, hand in rest {
     invariant story.act == :churning and story.churn.meetings == start.churn.meetings
     invariant story.churn.telling == start.churn.telling and story.churn.swaps == start.churn.swaps
-    invariant is_resting(story.churn.warm_up, spot, ticks, start.rhythm().period)
+    invariant is_resting(story.churn.warm_up, spot, ticks, start.churn.rhythm().period)
 
     spec before = story.churn.warm_up
     story.tick(hand)
     if not (spot <= story.churn.tug.turn <= spot + tremble) { return none }
     if story.churn.meetings != start.churn.meetings { return none }
-    proof rests_on(before, spot, ticks, start.rhythm().period, story.churn.tug.turn)
+    proof rests_on(before, spot, ticks, start.churn.rhythm().period, story.churn.tug.turn)
   }
 
   after_stroke(story, stroke, spot)
@@ -126,5 +126,5 @@ fn draw_out(edit story: Story, hands: [Hand]) {
 }
 
 fn next_draw(story: Story, hand: Hand) -> Int {
-  story.churn.tug.pulled(hand.wanted_draw(story.churn.tug, story.rhythm())).turn
+  story.churn.tug.pulled(hand.wanted_draw(story.churn.tug, story.churn.rhythm())).turn
 }

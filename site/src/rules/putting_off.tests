@@ -80,7 +80,7 @@ test "after a press and a rest, the other treasure rises within its usual six or
 }
 
 fn raise_by_key(edit story: Story) {
-  (period, raised) = (story.rhythm().period, story.churn.raised().size)
+  (period, raised) = (story.churn.rhythm().period, story.churn.raised().size)
   for tick in 0..12 * period {
     story.tick(if tick % period < period / 2 { :holding_key } else { :released_key })
     if story.churn.raised().size > raised { return wait_for_rising(edit story) }

@@ -6,7 +6,6 @@ import ./coils { Twist, coiled }
 import ./hand { Hand, resting_rear }
 import ./plane { ease, mix }
 import ./progress { Progress, start_of }
-import ./rhythm { Rhythm }
 import ./sea { Sea }
 import ./serpent { Serpent }
 import ./telling { Telling }
@@ -85,7 +84,7 @@ pub fn Story.tick(edit self, hand: Hand) {
   // The churning gets the hand on every tick once it has begun, and nothing else ever changes it.
   claim if old @act == :churning {
     @act == :churning
-      and @churn == (old @churn).after_tick(hand.wanted_draw(old @churn.tug, old @rhythm()))
+      and @churn == (old @churn).after_tick(hand.wanted_draw(old @churn.tug, old @churn.rhythm()))
   } else {
     @churn == old @churn
   }
@@ -137,14 +136,14 @@ fn Story.tightened(self, pose: Serpent, ticks: Int) -> Serpent {
 fn Story.pull(edit self, hand: Hand) {
   proved require @act == :churning
 
-  wanted = hand.wanted_draw(@churn.tug, @rhythm())
+  wanted = hand.wanted_draw(@churn.tug, @churn.rhythm())
   @churn = @churn.after_tick(wanted)
   @rear = mix(@rear, hand.wanted_rear(), 0.05)
   if @churn.phase() is :seeking(_) {
     @coach.watch(
       @churn.tug.turn,
       wanted,
-      @rhythm(),
+      @churn.rhythm(),
       is_by_key: hand is :holding_key | :released_key,
     )
   } else {
@@ -163,8 +162,6 @@ pub fn Story.next_telling(self) -> Telling? {
 pub fn Story.sought(self) -> Treasure? {
   if @act == :churning and @churn.phase() is :seeking(treasure) { treasure } else { none }
 }
-
-pub fn Story.rhythm(self) -> Rhythm { @churn.rhythm() }
 
 // A lamp shows the pace of the first treasure, and of any other that's proving hard to find.
 pub fn Story.is_lamp_lit(self) -> Bool {

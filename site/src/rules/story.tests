@@ -177,7 +177,7 @@ test "his head rises and falls with the pointer, without turning the mountain" {
 test "one key, pressed and let go in time, raises every treasure within five minutes" {
   var story = ready_to_churn(telling: each(Telling.all))
   for tick in 0..300 * ticks_per_second {
-    period = story.rhythm().period
+    period = story.churn.rhythm().period
     story.tick(if tick % period < period / 2 { :holding_key } else { :released_key })
   }
 
