@@ -1,10 +1,9 @@
 // What the page says at each point of the story.
-import ./rules/churn { Churn, meetings_to_raise }
+import ./rules/churn { Churn }
 import ./rules/coach { Advice }
 import ./rules/story { Story }
 import ./rules/telling { Telling }
 import ./rules/treasure { Treasure }
-import ./rules/tug { ticks_per_second }
 
 pub data Caption { headline: Text, detail: Text }
 
@@ -46,25 +45,14 @@ fn churning_caption(story: Story) -> Caption {
 }
 
 pub fn hint(story: Story) -> Str {
-  (churn, coach) = (story.churn, story.coach)
-  about_a_stroke = story.churn.rhythm().period * 5 / 4
-
-  // A wrong stroke can make the holes meet in passing, so a meeting says nothing about the rhythm.
-  to_go = meetings_to_raise - churn.meetings % meetings_to_raise
-  if to_go < meetings_to_raise and churn.ticks_since_meeting < about_a_stroke {
-    return if to_go == 1 { "They met again. Once more." } else { "The holes met. Twice more." }
-  }
-
-  advice = coach.advice
-    else return if story.is_lamp_lit() {
+  match story.coach.hint(story.churn) {
+    :met_once => "The holes met. Twice more."
+    :met_twice => "They met again. Once more."
+    :how_to_stroke if story.is_lamp_lit() =>
       "Draw him out to the left flag and ease back, in time with the lamp."
-    } else {
-      "Go from flag to flag, and watch the holes."
-    }
-
-  // Strokes of the right length and pace can only keep missing if they're a little uneven.
-  is_stuck = min(coach.ticks_of_same_advice(), churn.ticks_since_meeting) > 12 * ticks_per_second
-  say(if advice == :steady and is_stuck { coach.advice_if_uneven(about_a_stroke) } else { advice })
+    :how_to_stroke => "Go from flag to flag, and watch the holes."
+    :advice(advice) => say(advice)
+  }
 }
 
 pub table say(advice: Advice) -> Str {

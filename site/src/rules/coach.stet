@@ -1,4 +1,6 @@
-// Watches the player's strokes, and says how to bring them nearer to the rhythm that's needed.
+// Watches the player's strokes, and chooses what to say to bring them nearer to the rhythm that's
+// needed. words.stet has the wording.
+import ./churn { Churn, meetings_to_raise }
 import ./rhythm { Rhythm }
 import ./tug { longest_draw, longest_frame, pixel, ticks_per_second }
 
@@ -25,7 +27,13 @@ const paused_percent = 31
 
 const shortest_pause = ticks_per_second / 10
 
+// Strokes of the right length and pace can only miss for longer than this if they're uneven.
+const longest_praise = 12 * ticks_per_second
+
 pub type Advice = longer | shorter | slower | quicker | smoother | evener | evener_key | steady
+
+// What's said under the clue.
+pub type Hint = met_once | met_twice | how_to_stroke | advice(Advice)
 
 pub type Coach {
   pub readonly advice: Advice? = none,
@@ -52,15 +60,29 @@ pub type Coach {
 
 pub fn Coach.new(draw: Int) -> Coach { Coach { nearest: draw } }
 
-pub fn Coach.ticks_of_same_advice(self) -> Int { @ticks - @advised_at }
+pub fn Coach.hint(self, churn: Churn) -> Hint {
+  lately = about_a_stroke(churn.rhythm())
 
-// Whether the hand has rested within about the last stroke.
-fn Coach.has_rested(self, rhythm: Rhythm) -> Bool { @has_rested_within(rhythm.period * 5 / 4) }
+  // A wrong stroke can make the holes meet in passing, so a meeting says nothing about the rhythm.
+  met = churn.meetings % meetings_to_raise
+  if met > 0 and churn.ticks_since_meeting < lately {
+    return if met == 1 { :met_once } else { :met_twice }
+  }
+
+  advice = @advice else return :how_to_stroke
+  is_stuck = min(@ticks - @advised_at, churn.ticks_since_meeting) > longest_praise
+  :advice(if advice == :steady and is_stuck { @advice_if_uneven(lately) } else { advice })
+}
+
+// How long a meeting is news, and a rest is held against the hand.
+fn about_a_stroke(rhythm: Rhythm) -> Int { rhythm.period * 5 / 4 }
+
+fn Coach.has_rested(self, rhythm: Rhythm) -> Bool { @has_rested_within(about_a_stroke(rhythm)) }
 
 fn Coach.has_rested_within(self, ticks: Int) -> Bool { @ticks - @last_rested_at < ticks }
 
 // What to tell a hand that has been uneven for the last so many ticks.
-pub fn Coach.advice_if_uneven(self, ticks: Int) -> Advice {
+fn Coach.advice_if_uneven(self, ticks: Int) -> Advice {
   // The key has a speed of its own, and has to rest at each flag.
   if @is_by_key { return :evener_key }
   if @has_rested_within(ticks) { :smoother } else { :evener }
