@@ -2,7 +2,7 @@
 // been drawn out, has come back, and is drawn out again, with no rest on the way.
 //
 // The coach follows his strokes too, but only for the advice and the lamp. The two differ on
-// purpose. The coach heeds smaller moves, and its count of tries outlasts a rest.
+// purpose. The coach heeds smaller moves (swing.stet), and its count of tries outlasts a rest.
 import ./tug { longest_draw, pixel }
 
 // A move of up to this much is neither a way out nor a way back, and is keeping still. On the
