@@ -43,7 +43,7 @@ pub fn draw_way_round(pen: Pen, story: Story, seconds: F64) {
 
 pub fn draw_track(pen: Pen, story: Story, track: Track) {
   if story.sought() is none { return }
-  pen.faded(ease(to_seconds(story.coach.ticks), 0.0, 0.5), () => {
+  pen.faded(ease(to_seconds(story.search_ticks), 0.0, 0.5), () => {
     if not track.is_below_sea() { draw_threads(pen, story, track) }
     pen.at(track.rest, () => draw_stroke(pen, story), size: track.size)
   })
@@ -64,6 +64,6 @@ fn draw_stroke(pen: Pen, story: Story) {
 
   pen.put(marker, point(-to_pixels(story.churn.tug.turn), 0.0))
   if story.is_lamp_lit() {
-    pen.put(lamp, point(-to_pixels(rhythm.draw_at(story.coach.ticks)), 2.0), size: 1.3)
+    pen.put(lamp, point(-to_pixels(rhythm.draw_at(story.search_ticks)), 2.0), size: 1.3)
   }
 }

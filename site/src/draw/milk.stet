@@ -69,7 +69,7 @@ fn draw_hole(pen: Pen, treasure: Treasure, color: Color) {
 // The holes open as the search begins, and brighten after each meeting.
 fn hole_color(story: Story) -> Color {
   glow = [indigo, lapis, gold][story.churn.meetings % meetings_to_raise]
-  milk.toward(glow, ease(to_seconds(story.coach.ticks), 0.0, 0.8))
+  milk.toward(glow, ease(to_seconds(story.search_ticks), 0.0, 0.8))
 }
 
 // Draws on a turned sheet that lies `depth` below the surface.

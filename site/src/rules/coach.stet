@@ -32,7 +32,8 @@ pub type Coach {
   pub readonly advice: Advice? = none,
   // How many strokes the player has tried for this treasure. Enough of them light the lamp.
   pub readonly tries: Int = 0,
-  pub readonly ticks: Int = 0,
+  // How long it has watched. Its other times, and those of the swing and the pauses, go by this.
+  ticks: Int = 0,
   advised_at: Int = 0,
   // When the last stroke ended. A stroke is only judged if it follows on from another.
   last_turned_at: Int? = none,

@@ -27,6 +27,9 @@ pub type Story {
   pub readonly winding: Winding,
   pub readonly churn: Churn,
   pub readonly coach: Coach,
+  // How long it is since the search for a treasure began or was resumed. The lamp swings by this
+  // clock, the track fades in by it, and the holes open by it.
+  pub readonly search_ticks: Int,
   // The angle through which his neck curls up.
   rear: F64,
 }
@@ -45,6 +48,7 @@ pub fn Story.new(telling: Telling) -> Story {
     winding: Winding(),
     churn: Churn(telling),
     coach: Coach(0),
+    search_ticks: 0,
     rear: resting_rear,
   }
 }
@@ -66,6 +70,7 @@ pub fn Story.resumed(kept: Progress) -> Story {
     winding: Winding.wound(twist),
     churn: Churn.resumed(kept.telling, kept.swaps, kept.meetings, kept.is_rising),
     coach: Coach(0),
+    search_ticks: 0,
     rear: resting_rear,
   }
 }
@@ -140,6 +145,7 @@ fn Story.pull(edit self, hand: Hand) {
   @churn = @churn.after_tick(wanted)
   @rear = mix(@rear, hand.wanted_rear(), 0.05)
   if @churn.phase() is :seeking(_) {
+    @search_ticks += 1
     @coach.watch(
       @churn.tug.turn,
       wanted,
@@ -147,8 +153,13 @@ fn Story.pull(edit self, hand: Hand) {
       is_by_key: hand is :holding_key | :released_key,
     )
   } else {
-    @coach = Coach(@churn.tug.turn)
+    @restart_search()
   }
+}
+
+fn Story.restart_search(edit self) {
+  @coach = Coach(@churn.tug.turn)
+  @search_ticks = 0
 }
 
 // The telling that can be begun, once the nectar has finished rising.
@@ -210,7 +221,7 @@ pub fn Story.put_off(edit self) {
 
   if not @can_put_off() { return }
   @churn = @churn.after_swap()
-  @coach = Coach(@churn.tug.turn)
+  @restart_search()
 }
 
 // This goes from 0, while he swims free, to 1, once both teams have hold of him.

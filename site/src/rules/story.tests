@@ -1,7 +1,7 @@
 import math { tau }
 import random
 import ./plane { Point, heading, point }
-import ./playing { furthest_move, is_whole, jump, kept_after, returning }
+import ./playing { fumble, furthest_move, is_whole, jump, kept_after, returning }
 import ./churn { all_meetings }
 import ./serpent { waist }
 import ./tug { pixel }
@@ -203,6 +203,16 @@ test "no return wins a meeting, however long he's left alone" {
   var story = returning(each(Telling.all), meetings)
   story.play(:away, 60 * ticks_per_second)
   expect story.churn.meetings == meetings and story.churn.sea == Sea.still()
+}
+
+test "the search's clock waits for a rising, and starts afresh at Try another first" {
+  var story = Story.resumed(kept_after(6, is_rising: true))
+  story.play(:away, 7 * ticks_per_second - 1)
+  expect story.search_ticks == 0
+  fumble(edit story, 5)
+  expect story.search_ticks == 2 * ticks_per_second
+  story.put_off()
+  expect story.search_ticks == 0
 }
 
 test "a rising that was cut short plays in full, and one that had finished doesn't play" {
