@@ -67,21 +67,13 @@ canvas {
   bottom: 1.25rem;
 }
 
-/* A picture that's nearly square has its track down there (see layout.fit), so it lies higher. */
-@container (4 / 5 < aspect-ratio < 6 / 5) {
-  .another {
-    bottom: calc(50% - 12.5cqw);
-    max-width: 35cqw;
-    padding-block: 0;
-    padding-inline: 0.5rem;
-    line-height: 1.1;
-    white-space: normal;
-  }
-
-  /* The flags' tops are then 13.3cqw below the middle, and a thumb needs 24 pixels above them. */
-  .another.above-flags {
-    bottom: calc(50% - 13.3cqw + 28px);
-  }
+/* If the track is down there, `layout.perch` says how high it lies, and it narrows to fit. */
+.another.perched {
+  max-width: 35cqw;
+  padding-block: 0;
+  padding-inline: 0.5rem;
+  line-height: 1.1;
+  white-space: normal;
 }
 
 /* It lies in a corner of the deep water, below the track and away from Shiva. */

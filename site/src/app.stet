@@ -1,5 +1,6 @@
 import ./controls { Controls }
 import ./keeping
+import ./layout
 import ./play
 import ./rules/churn { meetings_to_raise }
 import ./rules/treasure { Treasure }
@@ -33,15 +34,7 @@ view Page() {
       if play.story.next_telling() is not none {
         <button class="primary again" on.click={play.tell_again()}>"Tell it again"</button>
       }
-      if play.story.can_put_off() {
-        <button
-          class="primary another"
-          class.above-flags={stage.is_track_below_sea}
-          on.click={play.put_off()}
-        >
-          "Try another first"
-        </button>
-      }
+      if play.story.can_put_off() { <TryAnother/> }
       <p class="unkept" role="status">
         if keeping.has_failed { "The story can't be kept in this browser." }
       </p>
@@ -56,6 +49,19 @@ view Page() {
       <Controls/>
     </footer>
   </main>
+}
+
+view TryAnother() {
+  live perch = layout.perch(stage.picture_size.0, stage.picture_size.1)
+
+  <button
+    class="primary another"
+    class.perched={@perch is not none}
+    style.bottom={if @perch is some(at) { "calc(50% - {at.drop}cqw + {at.gap}px)" } else { none }}
+    on.click={play.put_off()}
+  >
+    "Try another first"
+  </button>
 }
 
 view Inscription() {

@@ -137,3 +137,14 @@ test "on any canvas, a pointer that goes from flag to flag makes a stroke of the
     expect hand is :pointing(_, draw) and draw.is_near(F64(pixels), 0.000001)
   }
 }
+
+test "Try another first leaves its corner just when the picture is nearly square" {
+  expect perch(800.0, 1000.0) is none and perch(1200.0, 1000.0) is none
+  for width in [801.0, 1151.0] {
+    expect perch(width, 1000.0) == Perch { drop: 13.3, gap: 28.0 }
+  }
+
+  for width in [1152.0, 1199.0] {
+    expect perch(width, 1000.0) == Perch { drop: 12.5, gap: 0.0 }
+  }
+}

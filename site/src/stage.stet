@@ -13,8 +13,8 @@ const pixel_budget = 3_200_000.0
 // The finger that's leading him, if there is one.
 var finger: Int? = none
 
-// The button has to keep clear of the track, wherever that's drawn.
-pub var is_track_below_sea = false
+// The picture's width and height in the screen's pixels, as the latest frame found them.
+pub var picture_size = (0.0, 0.0)
 
 pub view Stage() {
   <canvas
@@ -69,16 +69,16 @@ fn animate(canvas: HTMLCanvasElement) {
       now / 1000.0
     }
 
+    @picture_size = (F64(canvas.client_width), F64(canvas.client_height))
     draw(canvas, context, seconds)
   }
 }
 
 fn draw(canvas: HTMLCanvasElement, context: CanvasRenderingContext2D, seconds: F64) {
-  (width, height) = (F64(canvas.client_width), F64(canvas.client_height))
+  (width, height) = @picture_size
   density = min(window.device_pixel_ratio, max((pixel_budget / (width * height)).sqrt(), 1.0))
   resize(canvas, (width * density).to_int_clamped(), (height * density).to_int_clamped())
   fitted = layout.fit(width, height)
-  @is_track_below_sea = fitted.track.is_below_sea()
   pen = Pen(context, fitted.origin * density, fitted.scale * density)
   scene.draw(pen, play.story, fitted, seconds)
 }

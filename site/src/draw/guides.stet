@@ -3,7 +3,7 @@
 import math { tau }
 import ../art/colors { brass, cream, gold, jade, milk, saffron, vermilion }
 import ../art/paper { Cutout, circle, dots, paint, sheet, strip }
-import ../layout { Track, track_below_head }
+import ../layout { Track, flag_height, track_below_head }
 import ../rules/plane { ease, heading, point }
 import ../rules/serpent { waist }
 import ../rules/story { Story }
@@ -14,7 +14,7 @@ const arrow: Cutout = [sheet(saffron, "M0 14L-10-9L0-3L10-9Z")]
 
 const flag: Cutout = [
   strip(brass, 3.5, "M0 8V-44"),
-  sheet(gold, "M0-47L34-35L0-21Z"),
+  sheet(gold, "M0-{flag_height}L34-35L0-21Z"),
   paint(vermilion, "M3-42L24-35L3-26Z"),
 ]
 
