@@ -179,7 +179,8 @@ class Tab:
         return self.run("document.querySelector('.headline').textContent")
 
     def is_marker_at(self, x, y):
-        """Whether the track's green marker is at this point of the window."""
+        """Whether the track's green marker is at this point of the window. The color is
+        `marker_color` in site/src/gestures.tests, which a script can't import."""
         return [47, 165, 131] == self.run(f"""{{
           const canvas = document.querySelector("canvas"), box = canvas.getBoundingClientRect();
           [...canvas.getContext("2d").getImageData({x} - box.x, {y} - box.y, 1, 1).data.slice(0, 3)]
