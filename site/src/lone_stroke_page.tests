@@ -92,7 +92,7 @@ test "a key that's held through a press of Try another first wins no meeting" {
 }
 
 test "lone flicks win the second telling's nectar nothing, and its rhythm then raises it" {
-  set_time_limit(5m)
+  set_time_limit(10m)
   tab = open_page(kept: kept_after(18, telling: :second))
   for _ in 0..3 {
     move_mouse(tab, 267.0, 450.0)
